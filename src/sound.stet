@@ -21,8 +21,11 @@ pub const max_level = 1500
 // Below this level, a sound's energy rounds to 0.
 const min_level = -400
 
+type Energies = List<Int>
+  where it.size == max_level - min_level + 1 and it[0] >= 0 and it.is_sorted()
+
 // The energy at each level from `min_level` to `max_level`, in thousandths of that of 0 dB.
-const energies: List<Int> = List.filled_by(max_level - min_level + 1, index => {
+const energies: Energies = List.filled_by(max_level - min_level + 1, index => {
   decibels = F64(min_level + index) / F64(tenths_per_decibel)
   (1000.0 * F64(10).pow(decibels / 10.0)).round().to_int()
     else panic("the table has to fit in Ints")
@@ -32,12 +35,23 @@ const energies: List<Int> = List.filled_by(max_level - min_level + 1, index => {
 pub fn energy(level: Int) -> Int {
   require level <= max_level
 
+  claim result >= 0
+
   if level < min_level { 0 } else { energies[level - min_level] }
 }
 
 // The energy from a speaker that's set to `step`, at a place where its top step gives `full_level`.
 pub fn energy_at(full_level: Int, step: Step) -> Int {
+  require -max_level <= full_level <= max_level
+
   if step == 0 { 0 } else { energy(level_at(full_level, step)) }
+}
+
+// Turning a speaker up never makes it quieter anywhere.
+pub proof fn higher_is_louder(full_level: Int, lower: Step, higher: Step) {
+  require -max_level <= full_level <= max_level and lower <= higher
+
+  claim energy_at(full_level, lower) <= energy_at(full_level, higher)
 }
 
 pub fn level_at(full_level: Int, step: Step) -> Int {
