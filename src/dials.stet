@@ -19,6 +19,12 @@ pub data Puzzle { street_noise: Level, groups: List<Dancers>, windows: List<Neig
   where groups.all(dancers => dancers.spots.all(spot => spot.levels.size == groups.size))
     and windows.all(window => window.spot.levels.size == groups.size)
 
+pub fn Puzzle.everyone(self) -> List<Size> {
+  claim result.size == @groups.size and every group in 0..result.size { result[group] == group }
+
+  List.filled_by(@groups.size, group => group)
+}
+
 // The songs that compete with this group's at a spot.
 pub spec fn other_songs(spot: Spot, group: Int, dials: [Step]) -> Int {
   range_list(0, dials.size).sum(speaker => if speaker == group {
