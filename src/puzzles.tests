@@ -64,3 +64,9 @@ pub fn model_hears(puzzle: Puzzle, group: Size, dials: [Step]) -> Bool {
     power_at(spot, group, dials) * hair >= rest * power(puzzle.groups[group].margin)
   })
 }
+
+pub fn model_is_quiet(window: Neighbor, dials: [Step]) -> Bool {
+  var total = 0.0
+  for speaker in 0..dials.size { total += power_at(window.spot, speaker, dials) }
+  total <= power(window.limit) * hair
+}

@@ -1,0 +1,141 @@
+// Accepts a plan with its quietest dials, or says who is in conflict.
+import ./clashes { is_clash }
+import ./dials { Neighbor, Puzzle, Spot, all_hear, hears, is_no_louder }
+import ./sound { Step, energy, energy_at }
+
+pub type Verdict =
+  | accepted(List<Step>)
+  // The quietest dials at which every group hears, and the windows that even those disturb.
+  | too_loud(List<Step>, List<Size>)
+  // Sets of groups that can't hear at any dials, whatever the windows would put up with.
+  | drowned_out(List<List<Size>>)
+
+spec fn all_songs(spot: Spot, dials: [Step]) -> Int {
+  range_list(0, dials.size).sum(speaker => energy_at(spot.levels[speaker], dials[speaker]))
+}
+
+spec fn is_disturbed(window: Neighbor, dials: [Step]) -> Bool {
+  all_songs(window.spot, dials) > energy(window.limit)
+}
+
+spec fn everyone_hears(puzzle: Puzzle, dials: [Step]) -> Bool {
+  dials.size == puzzle.groups.size and every group in 0..dials.size { hears(puzzle, group, dials) }
+}
+
+spec fn works(puzzle: Puzzle, dials: [Step]) -> Bool {
+  everyone_hears(puzzle, dials)
+    and every window in puzzle.windows { not is_disturbed(window, dials) }
+}
+
+// The energy that reaches this spot from all the speakers together.
+pub fn music_at(spot: Spot, dials: [Step]) -> Int {
+  require dials.size == spot.levels.size
+
+  claim result == all_songs(spot, dials)
+
+  var total = 0
+  for speaker in 0..dials.size {
+    invariant total
+      == range_list(0, speaker).sum(other => energy_at(spot.levels[other], dials[other]))
+
+    total += energy_at(spot.levels[speaker], dials[speaker])
+  }
+
+  total
+}
+
+fn disturbed_windows(windows: [Neighbor], dials: [Step]) -> List<Size> {
+  require windows.all(window => window.spot.levels.size == dials.size)
+
+  claim every index in result { index < windows.size and is_disturbed(windows[index], dials) }
+  claim every index, window in windows {
+    if is_disturbed(window, dials) { result.has(index) }
+  }
+
+  var disturbed = List<Size>()
+  for index, window in windows {
+    if music_at(window.spot, dials) > energy(window.limit) { disturbed.push(index) }
+  }
+
+  disturbed
+}
+
+proof fn louder_still_disturbs(window: Neighbor, dials: [Step], other: [Step]) {
+  require window.spot.levels.size == dials.size and is_no_louder(dials, other)
+
+  claim if is_disturbed(window, dials) { is_disturbed(window, other) }
+
+  prove every speaker, level in window.spot.levels {
+    energy_at(level, dials[speaker]) <= energy_at(level, other[speaker])
+  } by {
+    sound.higher_is_louder(level, dials[speaker], other[speaker])
+  }
+}
+
+pub fn decide(puzzle: Puzzle) -> Verdict {
+  // **Margins and limits.** An accepted plan meets every margin and every limit.
+  claim if result is :accepted(dials) { works(puzzle, dials) }
+
+  // **Quietest.** If any dials work, the plan is accepted, and none of its dials is higher.
+  claim every other: List<Step> {
+    if works(puzzle, other) { result is :accepted(dials) and is_no_louder(dials, other) }
+  }
+
+  // **No window is blamed for nothing.** Any dials that let everyone hear disturb each one that's
+  // named, and the others are content at the quietest such dials.
+  claim if result is :too_loud(dials, windows) {
+    everyone_hears(puzzle, dials)
+      and not windows.is_empty()
+      and (every index in windows { index < puzzle.windows.size })
+      and (every index, window in puzzle.windows {
+        windows.has(index) == is_disturbed(window, dials)
+      })
+      and every other: List<Step> {
+        if everyone_hears(puzzle, other) {
+          every index in windows { is_disturbed(puzzle.windows[index], other) }
+        }
+      }
+  }
+
+  // **No group is blamed for nothing.**
+  claim if result is :drowned_out(found) {
+    not found.is_empty() and every groups in found { is_clash(puzzle, groups) }
+  }
+
+  everyone = puzzle.everyone()
+  prove every other: List<Step> {
+    everyone_hears(puzzle, other) == all_hear(puzzle, everyone, other)
+  }
+
+  dials = puzzle.quietest(everyone) else return :drowned_out(clashes.find(puzzle, everyone))
+  prove every other: List<Step> {
+    if everyone_hears(puzzle, other) {
+      every window in puzzle.windows {
+        if is_disturbed(window, dials) { is_disturbed(window, other) }
+      }
+    }
+  } by {
+    prove every window in puzzle.windows {
+      if is_disturbed(window, dials) { is_disturbed(window, other) }
+    } by {
+      louder_still_disturbs(window, dials, other)
+    }
+  }
+
+  windows = disturbed_windows(puzzle.windows, dials)
+  if windows.is_empty() { :accepted(dials) } else { :too_loud(dials, windows) }
+}
+
+// The fewest groups whose music is over this window's limit by itself, the loudest first.
+pub fn loudest_groups(window: Neighbor, dials: [Step]) -> List<Size> {
+  energies = List.filled_by(dials.size, group => energy_at(window.spot.levels[group], dials[group]))
+  by_loudness =
+    List.filled_by(dials.size, group => Size(group)).sorted_by(group => -energies[group])
+  var total = 0
+  for count, group in by_loudness {
+    total += energies[group]
+    if total > energy(window.limit) { return copy by_loudness[..count + 1] }
+  }
+
+  panic("this is only asked about a window that's disturbed")
+}
