@@ -26,6 +26,11 @@ pub table Heading | eastward: Int | southward: Int | arrow: Str | title: Str {
 
 pub data Extent { columns: Side, rows: Side }
 
+// A rectangle of squares, which includes both of these corners.
+pub data Area { north_west: Square, south_east: Square }
+  where north_west.column <= south_east.column and north_west.row <= south_east.row,
+    "its north-west corner is east or south of its south-east corner"
+
 pub fn Square.center(self) -> Point {
   Point {
     east: @column * meters_per_square + meters_per_square / 2,
@@ -45,6 +50,41 @@ pub fn Extent.neighbor(self, square: Square, heading: Heading) -> Square? {
   }
 
   if @has(next) { next } else { none }
+}
+
+pub fn Area.between(one: Square, other: Square) -> Area {
+  Area {
+    north_west: Square { column: min(one.column, other.column), row: min(one.row, other.row) },
+    south_east: Square { column: max(one.column, other.column), row: max(one.row, other.row) },
+  }
+}
+
+pub fn Area.has(self, square: Square) -> Bool {
+  @north_west.column <= square.column <= @south_east.column
+    and @north_west.row <= square.row <= @south_east.row
+}
+
+pub fn Area.squares(self) -> List<Square> {
+  var squares = List<Square>()
+  for row in @north_west.row..=@south_east.row {
+    for column in @north_west.column..=@south_east.column { squares.push(Square { column, row }) }
+  }
+
+  squares
+}
+
+// The area's outer corners, to the north-west and the south-east.
+pub fn Area.corners(self) -> (Point, Point) {
+  (
+    Point {
+      east: @north_west.column * meters_per_square,
+      south: @north_west.row * meters_per_square,
+    },
+    Point {
+      east: (@south_east.column + 1) * meters_per_square,
+      south: (@south_east.row + 1) * meters_per_square,
+    },
+  )
 }
 
 test "a step stops at each edge" {

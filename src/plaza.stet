@@ -1,0 +1,99 @@
+// What the organizer draws: the groups' areas, their speakers and the windows. The numbers here are
+// the ones that she sets, in whole decibels.
+import ./grid { Area, Extent, Heading, Square }
+
+// Each group is a letter on the map.
+const letters = "ABCDEFGHIJKLMNOPQRSTUVWXYZ"
+
+pub type Margin = Int where 1 <= it <= 20
+pub type Loudness = Int where 30 <= it <= 80
+
+// A speaker's level 1 m ahead, at the top of its dial.
+pub type Power = Int where 70 <= it <= 110
+
+pub data Speaker { square: Square, heading: Heading, power: Power = 100 }
+pub data Group { name: Text = "", area: Area, speaker: Speaker, margin: Margin = 6 }
+pub data Window { name: Text = "", square: Square, limit: Loudness = 55 }
+
+pub data Plaza {
+  extent: Extent = Extent { columns: 22, rows: 19 },
+  street_noise: Loudness = 50,
+  groups: List<Group> = [],
+  windows: List<Window> = [],
+}
+
+// Something on the map, by the position of its group or window.
+pub type Item = area(Size) | speaker(Size) | window(Size)
+
+// Why a drawing couldn't be laid out on real ground.
+pub type Fault = too_many_groups | off_the_map(Item) | overlap(Item, Item)
+
+pub fn letter(group: Size) -> Str { letters[group..group + 1] }
+
+pub fn Item.words(self) -> Text {
+  match self {
+    :area(group) => "group {letter(group)}'s area"
+    :speaker(group) => "speaker {letter(group)}"
+    :window(index) => "window {index + 1}"
+  }
+}
+
+pub fn Fault.words(self) -> Text {
+  match self {
+    :too_many_groups => "there are only {letters.size} letters for groups"
+    :off_the_map(item) => "{item.words()} would be off the map"
+    :overlap(one, other) => "{one.words()} would be on top of {other.words()}"
+  }
+}
+
+pub fn Plaza.items(self) -> List<Item> {
+  var items = List<Item>()
+  for group in 0..@groups.size { items.append([:area(group), :speaker(group)]) }
+  for index in 0..@windows.size { items.push(:window(index)) }
+  items
+}
+
+pub fn Plaza.footprint(self, item: Item) -> Area {
+  square = match item {
+    :area(group) => return @groups[group].area
+    :speaker(group) => @groups[group].speaker.square
+    :window(index) => @windows[index].square
+  }
+
+  Area.between(square, square)
+}
+
+// A speaker may stand in an area, and then it's the speaker that's found.
+pub fn Plaza.item_at(self, square: Square) -> Item? {
+  if @groups.find_where(group => group.speaker.square == square) is some(group) {
+    return :speaker(group)
+  }
+
+  if @windows.find_where(window => window.square == square) is some(index) { return :window(index) }
+  :area(try @groups.find_where(group => group.area.has(square)))
+}
+
+// Nothing may share a square, except a speaker with an area.
+pub fn Plaza.fault(self) -> Fault? {
+  if @groups.size > letters.size { return :too_many_groups }
+
+  var on_ground = Map<Square, Item>(), standing = Map<Square, Item>()
+  for item in @items() {
+    footprint = @footprint(item)
+    if not @extent.has(footprint.south_east) { return :off_the_map(item) }
+
+    for square in footprint.squares() {
+      if item is not :speaker(_) {
+        if on_ground.get(square) is some(other) { return :overlap(item, other) }
+        on_ground[square] = item
+      }
+
+      if item is not :area(_) {
+        if standing.get(square) is some(other) { return :overlap(item, other) }
+        standing[square] = item
+      }
+    }
+  }
+
+  none
+}
