@@ -1,0 +1,106 @@
+// Measures a plaza, finds its verdict, and keeps the figures that explain it.
+import ./clashes
+import ./dials { Dancers, Neighbor, Puzzle, Spot }
+import ./grid { Area, Point }
+import ./plaza { Plaza }
+import ./sound { Step, level_at, level_of, tenths_per_decibel }
+import ./verdict { music_at }
+
+// Where a group's song is least far above the rest, and by how many tenths of a decibel.
+pub data WorstSpot { point: Point, lead: Int }
+
+// A window that's over its limit, and the groups that are enough to put it there.
+pub data Complaint { window: Size, groups: List<Size> }
+
+pub data Clash { groups: List<Size>, shortfall: Int? }
+
+// The quietest dials at which every group hears, and what's heard with them. The plan is accepted
+// if there are no complaints.
+pub data Setting {
+  dials: List<Step>,
+  worst_spots: List<WorstSpot>,
+  window_levels: List<Int>,
+  complaints: List<Complaint>,
+}
+
+pub type Finding = setting(Setting) | clashes(List<Clash>)
+
+// Only `Survey.of` can make one and nothing can change it, so a finding is never out of date.
+pub type Survey { pub readonly plaza: Plaza, pub readonly finding: Finding }
+
+pub fn Survey.of(take plaza: Plaza) -> Survey {
+  puzzle = puzzle_for(plaza)
+  finding: Finding = match verdict.decide(puzzle) {
+    :accepted(dials) => :setting(measure(plaza, puzzle, dials, []))
+    :too_loud(dials, windows) => :setting(measure(plaza, puzzle, dials, windows))
+    :drowned_out(found) =>
+      :clashes(found.map(groups => Clash { groups, shortfall: clashes.shortfall(puzzle, groups) }))
+  }
+
+  Survey { plaza, finding }
+}
+
+pub fn Survey.setting(self) -> read Setting? {
+  if @finding is :setting(setting) { setting } else { none }
+}
+
+pub fn Survey.accepted(self) -> read Setting? {
+  setting = try @setting()
+  if setting.complaints.is_empty() { setting } else { none }
+}
+
+// Dancers are taken to stand at every meter of their area, including its edges and corners.
+fn dancing_points(area: Area) -> List<Point> {
+  (first, last) = area.corners()
+  var points = List<Point>()
+  for south in first.south..=last.south {
+    for east in first.east..=last.east { points.push(Point { east, south }) }
+  }
+
+  points
+}
+
+fn spot_at(plaza: Plaza, point: Point) -> Spot {
+  Spot {
+    levels: plaza.groups.map(group => {
+      speaker = group.speaker
+      loss = sound.loss(speaker.square.center(), speaker.heading, point)
+      dials.Level(speaker.power * tenths_per_decibel - loss)
+    }),
+  }
+}
+
+fn puzzle_for(plaza: Plaza) -> Puzzle {
+  Puzzle {
+    street_noise: plaza.street_noise * tenths_per_decibel,
+    groups: plaza.groups.map(group => Dancers {
+      margin: group.margin * tenths_per_decibel,
+      spots: dancing_points(group.area).map(point => spot_at(plaza, point)),
+    }),
+    windows: plaza.windows.map(window => Neighbor {
+      limit: window.limit * tenths_per_decibel,
+      spot: spot_at(plaza, window.square.center()),
+    }),
+  }
+}
+
+fn measure(plaza: Plaza, puzzle: Puzzle, steps: [Step], disturbed: [Size]) -> Setting {
+  Setting {
+    dials: steps,
+    worst_spots: puzzle.everyone().map(group => worst_spot(plaza, puzzle, group, steps)),
+    window_levels: puzzle.windows.map(window => level_of(music_at(window.spot, steps))),
+    complaints: disturbed.map(window => Complaint {
+      window,
+      groups: verdict.loudest_groups(puzzle.windows[window], steps),
+    }),
+  }
+}
+
+fn worst_spot(plaza: Plaza, puzzle: Puzzle, group: Size, steps: [Step]) -> WorstSpot {
+  leads = puzzle.groups[group].spots.map(
+    spot => level_at(spot.levels[group], steps[group])
+      - level_of(spot.din(group, steps, puzzle.street_noise))
+  )
+  worst = leads.find_min_by(lead => lead) else panic("an area has at least one square")
+  WorstSpot { point: dancing_points(plaza.groups[group].area)[worst], lead: leads[worst] }
+}
