@@ -1,13 +1,18 @@
 // What the organizer is doing, and what she can do next. Nothing here knows about keys or the
 // screen.
-import ./grid { Extent, Heading, Square }
+import ./grid { Heading, Square }
+import ./plaza { Item, Plaza }
+import ./survey { Survey }
 
-pub type App { pub readonly extent: Extent, pub readonly cursor: Square }
+pub type App { pub readonly survey: Survey, pub readonly cursor: Square }
 
-pub fn App.new() -> App {
-  App { extent: Extent { columns: 22, rows: 19 }, cursor: Square { column: 0, row: 0 } }
+pub fn App.new(plaza: Plaza) -> App {
+  cursor = Square { column: plaza.extent.columns / 2, row: plaza.extent.rows / 2 }
+  App { survey: Survey.of(plaza), cursor }
 }
 
+pub fn App.selected(self) -> Item? { @survey.plaza.item_at(@cursor) }
+
 pub fn App.step(edit self, heading: Heading) {
-  @cursor = @extent.neighbor(@cursor, heading) else return
+  @cursor = @survey.plaza.extent.neighbor(@cursor, heading) else return
 }

@@ -10,10 +10,10 @@ pub fn plaza() -> Plaza {
       group("Drum yangge", at(8, 12), at(12, 14), at(10, 15), :north),
     ],
     windows: [
-      Window { name: "Block 1", square: at(4, 0) },
-      Window { name: "Block 2", square: at(16, 0) },
+      Window { name: "Block 1", square: at(4, 0), limit: 60 },
+      Window { name: "Block 2", square: at(16, 0), limit: 60 },
       Window { name: "Mrs. Wu", square: at(21, 12) },
-      Window { name: "Clinic", square: at(0, 16), limit: 50 },
+      Window { name: "Clinic", square: at(0, 16) },
     ],
   }
 }

@@ -40,6 +40,10 @@ pub fn Square.center(self) -> Point {
 
 pub fn Point.words(self) -> Text { "{@east} m east, {@south} m south" }
 
+pub fn Extent.meters(self) -> (Int, Int) {
+  (@columns * meters_per_square, @rows * meters_per_square)
+}
+
 pub fn Extent.has(self, square: Square) -> Bool { square.column < @columns and square.row < @rows }
 
 // Returns the next square in that direction, or none at the edge.

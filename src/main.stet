@@ -7,10 +7,14 @@ import screen_io { ScreenIo }
 import terminal
 import extra/term_ui as ui
 import ./app { App }
+import ./example
+import ./plaza { Plaza }
 import ./view
 
 // Finds the quietest volumes at which dance groups can share a plaza.
-data Options is cli.Cli {}
+data Options is cli.Cli {
+  example: Bool,  // start with a sample plaza
+}
 
 // How long the program has to finish after a signal such as SIGTERM.
 const time_to_stop = 5s
@@ -29,8 +33,8 @@ fn run_on_screen(edit app: App) -> ui.Ending {
 }
 
 fn main() -> u8 {
-  _ = cli.read<Options>("plaza") catch e { return cli.report(e) }
-  var app = App.new()
+  options = cli.read<Options>("plaza") catch e { return cli.report(e) }
+  var app = App.new(if options.example { example.plaza() } else { Plaza {} })
   ending = run_on_screen(edit app) catch e {
     return io.report(1, "plaza: can't use the terminal: {e}")
   }

@@ -1,7 +1,19 @@
-// Small puzzles for tests, and a slow model that tries every setting of their dials.
+// Plazas and small puzzles for tests, and a slow model that tries every setting of their dials.
 import random
 import ./dials { Dancers, Level, Neighbor, Puzzle, Spot }
+import ./example
+import ./grid { Square }
+import ./plaza { Plaza, Speaker }
 import ./sound { Step }
+
+// The example, with its speakers back to back in the middle of the plaza.
+pub fn solved_example() -> Plaza {
+  var solved = example.plaza()
+  solved.groups[0].speaker = Speaker { square: Square { column: 7, row: 5 }, heading: :west }
+  solved.groups[1].speaker = Speaker { square: Square { column: 13, row: 5 }, heading: :east }
+  solved.groups[2].speaker = Speaker { square: Square { column: 10, row: 11 }, heading: :south }
+  solved
+}
 
 // Each row is one group's only spot, with each speaker's level there in decibels. The street is at
 // 50 dB and the margins are 6 dB. A window is its limit and its levels.

@@ -49,6 +49,14 @@ pub fn Survey.accepted(self) -> read Setting? {
   if setting.complaints.is_empty() { setting } else { none }
 }
 
+pub fn Survey.is_clashing(self, group: Size) -> Bool {
+  @finding is :clashes(found) and found.any(clash => clash.groups.has(group))
+}
+
+pub fn Survey.is_disturbed(self, window: Size) -> Bool {
+  @finding is :setting(setting) and setting.complaints.any(complaint => complaint.window == window)
+}
+
 // Dancers are taken to stand at every meter of their area, including its edges and corners.
 fn dancing_points(area: Area) -> List<Point> {
   (first, last) = area.corners()

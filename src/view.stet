@@ -2,21 +2,39 @@
 import extra/term_ui as ui
 import extra/tui { Style }
 import ./app { App }
+import ./map
+import ./results
+import ./wording
 
 // This runs again after every key or timer, so change the state only inside a handler.
 pub fn show(edit app: App) {
-  ui.panel("Plaza", height: :fill, () => ui.canvas((edit frame) => {
-    for row in 0..app.extent.rows {
-      for column in 0..app.extent.columns {
-        is_cursor = app.cursor.column == column and app.cursor.row == row
-        frame.put(2 * column, row, "· ", Style { dim: not is_cursor, reverse: is_cursor })
-      }
-    }
-  }))
+  (width, depth) = app.survey.plaza.extent.meters()
+  ui.row(height: :fill, () => {
+    ui.panel(
+      "Plaza, {width} × {depth} m",
+      width: :weighted(23),
+      () => ui.canvas((edit frame) => map.draw(edit frame, app.survey, app.cursor)),
+    )
+    ui.panel(
+      "Quietest setting",
+      width: :weighted(17),
+      () => ui.scroll("results", takes_focus: false, () => results.show(app.survey)),
+    )
+  })
 
-  ui.label(app.cursor.center().words())
+  status_line(app)
   ui.key_help()
+  handle_keys(edit app)
+}
 
+fn status_line(app: App) {
+  ui.row(gap: 1, () => {
+    ui.label(wording.describe(app.survey.plaza, app.selected()), width: :fill)
+    ui.label(app.cursor.center().words(), style: Style { dim: true })
+  })
+}
+
+fn handle_keys(edit app: App) {
   if ui.is_pressed(:up) { app.step(:north) }
   if ui.is_pressed(:down) { app.step(:south) }
   if ui.is_pressed(:left) { app.step(:west) }

@@ -1,0 +1,63 @@
+// The panel beside the map, which has the verdict, the dials and the windows' levels.
+import extra/term_ui as ui
+import extra/tui { Style }
+import ./map
+import ./plaza { letter }
+import ./sound { in_decibels }
+import ./survey { Survey }
+import ./wording
+
+const heading_style = Style { dim: true }
+
+pub fn show(survey: Survey) {
+  if survey.plaza.groups.is_empty() { return ui.text("There are no groups yet.") }
+
+  if survey.accepted() is none {
+    ui.label("✗ No setting works", style: Style { color: :red, bold: true })
+  } else {
+    ui.label("✓ This plan works", style: Style { color: :green, bold: true })
+  }
+
+  for sentence in wording.conflicts(survey) { ui.text(sentence) }
+
+  groups_table(survey)
+  if not survey.plaza.windows.is_empty() { windows_table(survey) }
+}
+
+fn groups_table(survey: Survey) {
+  ui.label("")
+  table_row("Group", ["Dial", "Lead", "Need"], heading_style)
+  for index, group in survey.plaza.groups {
+    (dial, lead) = if survey.setting() is some(setting) {
+      ("{setting.dials[index]}", in_decibels(setting.worst_spots[index].lead))
+    } else {
+      ("-", "-")
+    }
+
+    table_row("{letter(index)} {group.name}", [dial, lead, "{group.margin}"], Style {
+      color: map.color_of(index),
+    })
+  }
+}
+
+fn windows_table(survey: Survey) {
+  ui.label("")
+  table_row("Window", ["Gets", "Max"], heading_style)
+  for index, window in survey.plaza.windows {
+    level: Text = if survey.setting() is some(setting) {
+      in_decibels(setting.window_levels[index])
+    } else {
+      "-"
+    }
+
+    style = if survey.is_disturbed(index) { Style { color: :red, bold: true } } else { Style {} }
+    table_row("#{index + 1} {window.name}", [level, "{window.limit}"], style)
+  }
+}
+
+fn table_row(title: Str, figures: List<Text>, style: Style) {
+  ui.row(style: style, () => {
+    ui.label(title, width: :fill)
+    for figure in figures { ui.label(figure, align: :right, width: :fixed(5)) }
+  })
+}

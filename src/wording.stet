@@ -1,0 +1,71 @@
+// The sentences that explain a survey.
+import ./clashes { max_shortfall }
+import ./plaza { Item, Plaza, letter }
+import ./sound { in_decibels, top_step }
+import ./survey { Clash, Survey }
+
+pub fn group_title(plaza: Plaza, group: Size) -> Text {
+  named(letter(group), plaza.groups[group].name)
+}
+
+fn window_title(plaza: Plaza, index: Size) -> Text {
+  named("Window {index + 1}", plaza.windows[index].name)
+}
+
+fn named(label: Str, name: Str) -> Text {
+  if name.is_empty() { label } else { "{label} ({name})" }
+}
+
+// Lists the groups as in "A, B and C".
+fn group_list(plaza: Plaza, groups: [Size]) -> Text {
+  titles = groups.map(group => group_title(plaza, group))
+  last = titles.size - 1
+  if last == 0 { titles[0] } else { "{titles[..last].join(", ")} and {titles[last]}" }
+}
+
+// A sentence for each conflict, so there are none if the plan is accepted.
+pub fn conflicts(survey: Survey) -> List<Text> {
+  plaza = survey.plaza
+  match survey.finding {
+    :clashes(found) => found.map(clash => clash_sentence(plaza, clash))
+    :setting(setting) => setting.complaints.map(complaint => {
+      level = in_decibels(setting.window_levels[complaint.window])
+      limit = plaza.windows[complaint.window].limit
+      "{window_title(plaza, complaint.window)} gets {level} dB and allows {limit}, "
+        + "because of {group_list(plaza, complaint.groups)}."
+    })
+  }
+}
+
+fn clash_sentence(plaza: Plaza, clash: Clash) -> Text {
+  trouble = if clash.groups.size == 1 {
+    "can't be heard over the street, even at step {top_step}"
+  } else {
+    "drown each other out"
+  }
+
+  gap = if clash.shortfall is some(tenths) {
+    in_decibels(tenths)
+  } else {
+    "over {in_decibels(max_shortfall)}"
+  }
+
+  "{group_list(plaza, clash.groups)} {trouble}: {gap} dB short."
+}
+
+// What's under the cursor, and the numbers that the organizer set for it.
+pub fn describe(plaza: Plaza, item: Item?) -> Text {
+  found = item else return "Open ground, street noise {plaza.street_noise} dB"
+  match found {
+    :area(group) => {
+      (first, last) = plaza.groups[group].area.corners()
+      "Group {group_title(plaza, group)}, {last.east - first.east} × {last.south - first.south} m, "
+        + "margin {plaza.groups[group].margin} dB"
+    }
+    :speaker(group) => {
+      speaker = plaza.groups[group].speaker
+      "Speaker {group_title(plaza, group)}, facing {speaker.heading.title}, power {speaker.power} dB"
+    }
+    :window(index) => "{window_title(plaza, index)}, limit {plaza.windows[index].limit} dB"
+  }
+}
