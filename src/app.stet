@@ -4,15 +4,106 @@ import ./grid { Heading, Square }
 import ./plaza { Item, Plaza }
 import ./survey { Survey }
 
-pub type App { pub readonly survey: Survey, pub readonly cursor: Square }
+pub type Hand = empty | carrying(Item)
 
-pub fn App.new(plaza: Plaza) -> App {
-  cursor = Square { column: plaza.extent.columns / 2, row: plaza.extent.rows / 2 }
-  App { survey: Survey.of(plaza), cursor }
+pub type App {
+  // The drawing as of the last finished change. It never has a fault.
+  pub readonly plaza: Plaza,
+  // What's on the screen. That's `plaza` too, unless something is in hand.
+  pub readonly survey: Survey,
+  pub readonly cursor: Square,
+  pub readonly hand: Hand = :empty,
+  // The item that was last chosen or handled, which may share its square with another.
+  chosen: Item? = none,
+  pub notice: Text = "",
 }
 
-pub fn App.selected(self) -> Item? { @survey.plaza.item_at(@cursor) }
+pub fn App.new(plaza: Plaza) -> App {
+  require plaza.fault() is none
 
+  cursor = Square { column: plaza.extent.columns / 2, row: plaza.extent.rows / 2 }
+  App { plaza, survey: Survey.of(plaza), cursor }
+}
+
+pub fn App.selected(self) -> Item? {
+  match @hand {
+    :carrying(item) => item
+    :empty => @chosen else @plaza.item_at(@cursor)
+  }
+}
+
+fn App.choose(edit self, item: Item) {
+  @chosen = item
+  @cursor = @survey.plaza.footprint(item).north_west
+}
+
+// Goes to the next item, or with -1 to the one before.
+pub fn App.select_next(edit self, direction: Int) {
+  items = @plaza.items()
+  if items.is_empty() { return }
+
+  next = if @selected() is some(item) and items.find(item) is some(current) {
+    current + direction
+  } else {
+    min(direction, 0)
+  }
+
+  @choose(items[next.floor_mod(items.size)])
+}
+
+// Moves the cursor, with whatever is in hand.
 pub fn App.step(edit self, heading: Heading) {
-  @cursor = @survey.plaza.extent.neighbor(@cursor, heading) else return
+  next = @survey.plaza.extent.neighbor(@cursor, heading) else return
+  var draft = copy @survey.plaza
+  match @hand {
+    :empty => @chosen = none
+    :carrying(item) => {
+      if not draft.slide(item, heading) { return }
+      @survey = Survey.of(draft)
+    }
+  }
+
+  @cursor = next
+}
+
+pub fn App.pick_up(edit self, item: Item) {
+  @hand = :carrying(item)
+  @chosen = item
+}
+
+pub fn App.put_down(edit self) {
+  if not @allows(@survey.plaza) { return }
+
+  @hand = :empty
+  @finish_change()
+}
+
+pub fn App.put_back(edit self) {
+  @hand = :empty
+  @survey = Survey.of(@plaza)
+  if @chosen is some(item) { @choose(item) }
+}
+
+pub fn App.turn(edit self, group: Size, eighths_clockwise: Int) {
+  var draft = copy @survey.plaza
+  edit speaker = draft.groups[group].speaker
+  speaker.heading = speaker.heading.turned(eighths_clockwise)
+  @change_to(draft)
+}
+
+// A change to something that's in hand isn't finished until it's put down.
+fn App.change_to(edit self, take draft: Plaza) {
+  if @hand is :empty and not @allows(draft) { return }
+
+  @survey = Survey.of(draft)
+  if @hand is :empty { @finish_change() }
+}
+
+fn App.finish_change(edit self) { @plaza = @survey.plaza }
+
+// If it doesn't, the notice says why.
+fn App.allows(edit self, draft: Plaza) -> Bool {
+  fault = draft.fault() else return true
+  @notice = "No room: {fault.words()}."
+  false
 }

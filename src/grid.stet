@@ -31,6 +31,10 @@ pub data Area { north_west: Square, south_east: Square }
   where north_west.column <= south_east.column and north_west.row <= south_east.row,
     "its north-west corner is east or south of its south-east corner"
 
+pub fn Heading.turned(self, eighths_clockwise: Int) -> Heading {
+  Heading.all[(Int(self) + eighths_clockwise).floor_mod(Heading.all.size)]
+}
+
 pub fn Square.center(self) -> Point {
   Point {
     east: @column * meters_per_square + meters_per_square / 2,

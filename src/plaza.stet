@@ -30,6 +30,14 @@ pub type Fault = too_many_groups | off_the_map(Item) | overlap(Item, Item)
 
 pub fn letter(group: Size) -> Str { letters[group..group + 1] }
 
+// The group that an area or a speaker belongs to.
+pub fn Item.group(self) -> Size? {
+  match self {
+    :area(group) | :speaker(group) => group
+    :window(_) => none
+  }
+}
+
 pub fn Item.words(self) -> Text {
   match self {
     :area(group) => "group {letter(group)}'s area"
@@ -96,4 +104,23 @@ pub fn Plaza.fault(self) -> Fault? {
   }
 
   none
+}
+
+// Moves an item by one square, and returns false if it's at the edge of the map. An area takes its
+// speaker along, unless the speaker is at the edge.
+pub fn Plaza.slide(edit self, item: Item, heading: Heading) -> Bool {
+  footprint = @footprint(item)
+  north_west = @extent.neighbor(footprint.north_west, heading) else return false
+  south_east = @extent.neighbor(footprint.south_east, heading) else return false
+  match item {
+    :area(group) => {
+      @groups[group].area = Area { north_west, south_east }
+      edit speaker = @groups[group].speaker
+      if @extent.neighbor(speaker.square, heading) is some(next) { speaker.square = next }
+    }
+    :speaker(group) => @groups[group].speaker.square = north_west
+    :window(index) => @windows[index].square = north_west
+  }
+
+  true
 }

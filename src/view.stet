@@ -1,8 +1,9 @@
-// What the screen shows, and what each key does.
+// What the screen shows.
 import extra/term_ui as ui
 import extra/tui { Style }
 import ./app { App }
 import ./map
+import ./keys
 import ./results
 import ./wording
 
@@ -24,20 +25,16 @@ pub fn show(edit app: App) {
 
   status_line(app)
   ui.key_help()
-  handle_keys(edit app)
+  keys.handle(edit app)
 }
 
 fn status_line(app: App) {
+  if not app.notice.is_empty() {
+    return ui.label(app.notice, style: Style { color: :yellow, bold: true })
+  }
+
   ui.row(gap: 1, () => {
     ui.label(wording.describe(app.survey.plaza, app.selected()), width: :fill)
     ui.label(app.cursor.center().words(), style: Style { dim: true })
   })
-}
-
-fn handle_keys(edit app: App) {
-  if ui.is_pressed(:up) { app.step(:north) }
-  if ui.is_pressed(:down) { app.step(:south) }
-  if ui.is_pressed(:left) { app.step(:west) }
-  if ui.is_pressed(:right) { app.step(:east) }
-  if ui.is_pressed(:char('q'), help: "quit") { ui.quit() }
 }

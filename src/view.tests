@@ -69,3 +69,47 @@ test "a screen of any size can be drawn" (columns: u8, rows: u8) {
   var app = App.new(example.plaza())
   _ = play(edit app, "", (Int(columns), Int(rows)))
 }
+
+fn app_after(plaza: Plaza, keys: Str) -> App {
+  var app = App.new(plaza)
+  _ = play(edit app, keys)
+  app
+}
+
+// Tab goes to each area and then its speaker, and then to the windows.
+const solve_example = "\t\t →→→→→rrrr \t\t ←←←←←RRRR \t\t ↑↑↑↑rrrr "
+
+test "moving and turning the speakers makes the example work" {
+  expect app_after(example.plaza(), solve_example).plaza == solved_example()
+  expect screen_after(example.plaza(), solve_example).contains("✓ This plan works")
+}
+
+test "the verdict follows a speaker while it's carried, and Esc puts it back" {
+  carry_away = "\t\t ↑↑↑↑"
+  expect screen_after(solved_example(), carry_away).contains("No setting works")
+  expect app_after(solved_example(), carry_away).plaza == solved_example()
+  expect screen_after(solved_example(), carry_away + "r\x1b").contains("This plan works")
+  expect app_after(solved_example(), carry_away + "r\x1b").plaza == solved_example()
+}
+
+test "an area takes its speaker along, and stops at the edge" {
+  group = app_after(example.plaza(), "\t " + "←".repeat(9) + "\r").plaza.groups[0]
+  expect group.area.north_west.column == 0 and group.area.south_east.column == 3
+  expect group.speaker.square.column == 0
+}
+
+test "a thing can be carried across another, but not put down on it" {
+  onto_area = "\x1b[Z ↑↑↑↑↑↑↑↑↑↑→→→→ "
+  expect screen_after(example.plaza(), onto_area)
+    .contains("window 4 would be on top of group A's area")
+  expect app_after(example.plaza(), onto_area).plaza == example.plaza()
+  expect app_after(example.plaza(), onto_area + "→→→→ ").plaza.windows[3].square.column == 8
+}
+
+test "Tab reaches an area whose corner is under its speaker" {
+  var plaza = example.plaza()
+  plaza.groups[0].speaker.square = plaza.groups[0].area.north_west
+  for presses, item in plaza.items() {
+    expect app_after(plaza, "\t".repeat(presses + 1)).selected() == item
+  }
+}

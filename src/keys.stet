@@ -1,0 +1,39 @@
+// What each key does.
+import extra/term_ui as ui
+import ./app { App }
+
+pub fn handle(edit app: App) {
+  // A notice stays until the next key, which still does what it always does.
+  ui.intercept_keys(_ => {
+    app.notice.clear()
+    false
+  })
+
+  if ui.is_pressed(:up) { app.step(:north) }
+  if ui.is_pressed(:down) { app.step(:south) }
+  if ui.is_pressed(:left) { app.step(:west) }
+  if ui.is_pressed(:right) { app.step(:east) }
+
+  if app.hand is :empty { with_empty_hand(edit app) } else { while_holding(edit app) }
+
+  if app.selected()?.group() is some(group) {
+    if ui.is_pressed(:char('r'), help: "turn") { app.turn(group, 1) }
+    if ui.is_pressed(:char('R')) { app.turn(group, -1) }
+  }
+
+  if ui.is_pressed(:char('q'), help: "quit") { ui.quit() }
+}
+
+fn with_empty_hand(edit app: App) {
+  if app.selected() is some(item) {
+    if ui.is_pressed(:char(' '), help: "move") or ui.is_pressed(:enter) { app.pick_up(item) }
+  }
+
+  if ui.is_pressed(:tab, help: "next") { app.select_next(1) }
+  if ui.is_pressed(:tab, mods: :shift) { app.select_next(-1) }
+}
+
+fn while_holding(edit app: App) {
+  if ui.is_pressed(:char(' '), help: "put down") or ui.is_pressed(:enter) { app.put_down() }
+  if ui.is_pressed(:escape, help: "put back") { app.put_back() }
+}
