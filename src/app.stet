@@ -1,10 +1,14 @@
 // What the organizer is doing, and what she can do next. Nothing here knows about keys or the
 // screen.
-import ./grid { Heading, Square }
-import ./plaza { Item, Plaza }
+import ./grid { Area, Heading, Square }
+import ./plaza { Group, Item, Plaza, Speaker, Window }
 import ./survey { Survey }
 
-pub type Hand = empty | carrying(Item)
+pub type Hand =
+  | empty
+  | carrying(Item)
+  // A group's area reaches from this square to the cursor.
+  | stretching(group: Size, anchor: Square)
 
 pub type App {
   // The drawing as of the last finished change. It never has a fault.
@@ -28,6 +32,7 @@ pub fn App.new(plaza: Plaza) -> App {
 pub fn App.selected(self) -> Item? {
   match @hand {
     :carrying(item) => item
+    :stretching(group, _) => :area(group)
     :empty => @chosen else @plaza.item_at(@cursor)
   }
 }
@@ -61,6 +66,10 @@ pub fn App.step(edit self, heading: Heading) {
       if not draft.slide(item, heading) { return }
       @survey = Survey.of(draft)
     }
+    :stretching(group, anchor) => {
+      draft.groups[group].area = Area.between(anchor, next)
+      @survey = Survey.of(draft)
+    }
   }
 
   @cursor = next
@@ -71,11 +80,54 @@ pub fn App.pick_up(edit self, item: Item) {
   @chosen = item
 }
 
+pub fn App.resize(edit self, group: Size) {
+  area = @plaza.groups[group].area
+  @hand = :stretching(group, area.north_west)
+  @chosen = :area(group)
+  @cursor = area.south_east
+}
+
+// Begins an area at the cursor, with its speaker in that corner.
+pub fn App.add_group(edit self) {
+  var draft = copy @plaza
+  draft.groups.push(Group {
+    area: Area.between(@cursor, @cursor),
+    speaker: Speaker { square: @cursor, heading: :south_east },
+  })
+
+  if not @allows(draft) { return }
+
+  @hand = :stretching(@plaza.groups.size, @cursor)
+  @chosen = none
+  @survey = Survey.of(draft)
+}
+
+pub fn App.add_window(edit self) {
+  var draft = copy @plaza
+  draft.windows.push(Window { square: @cursor })
+  @change_to(draft)
+}
+
+pub fn App.remove(edit self, item: Item) {
+  var draft = copy @plaza
+  draft.remove(item)
+  @chosen = none
+  @change_to(draft)
+}
+
 pub fn App.put_down(edit self) {
   if not @allows(@survey.plaza) { return }
 
+  first_new_group = @plaza.groups.size
   @hand = :empty
   @finish_change()
+
+  // The next thing that a new group needs is a place for its speaker.
+  if first_new_group < @plaza.groups.size {
+    @choose(:speaker(first_new_group))
+    @pick_up(:speaker(first_new_group))
+    @notice = "Now carry the speaker to its place, and turn it toward the dancers."
+  }
 }
 
 pub fn App.put_back(edit self) {

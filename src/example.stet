@@ -18,7 +18,7 @@ pub fn plaza() -> Plaza {
   }
 }
 
-fn at(column: grid.Coordinate, row: grid.Coordinate) -> Square { Square { column, row } }
+pub fn at(column: grid.Coordinate, row: grid.Coordinate) -> Square { Square { column, row } }
 
 fn group(
   name: Str,

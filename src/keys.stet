@@ -27,7 +27,14 @@ pub fn handle(edit app: App) {
 fn with_empty_hand(edit app: App) {
   if app.selected() is some(item) {
     if ui.is_pressed(:char(' '), help: "move") or ui.is_pressed(:enter) { app.pick_up(item) }
+    if item.group() is some(group) and ui.is_pressed(:char('s'), help: "size") { app.resize(group) }
+    if ui.is_pressed(:char('x'), help: "remove") or ui.is_pressed(:delete) { app.remove(item) }
   }
+
+  // These are listed only where there's room. Elsewhere they say what's in the way.
+  is_open = app.selected() is none
+  if ui.is_pressed(:char('g'), help: if is_open { "new group" } else { "" }) { app.add_group() }
+  if ui.is_pressed(:char('w'), help: if is_open { "new window" } else { "" }) { app.add_window() }
 
   if ui.is_pressed(:tab, help: "next") { app.select_next(1) }
   if ui.is_pressed(:tab, mods: :shift) { app.select_next(-1) }

@@ -124,3 +124,11 @@ pub fn Plaza.slide(edit self, item: Item, heading: Heading) -> Bool {
 
   true
 }
+
+// A group's area and speaker go together.
+pub fn Plaza.remove(edit self, item: Item) {
+  match item {
+    :area(group) | :speaker(group) => _ = @groups.remove(group)
+    :window(index) => _ = @windows.remove(index)
+  }
+}

@@ -1,6 +1,4 @@
-import ./example
-
-fn at(column: grid.Coordinate, row: grid.Coordinate) -> Square { Square { column, row } }
+import ./example { at }
 
 fn fault_after(change: fn(edit Plaza)) -> Fault? {
   var changed = example.plaza()

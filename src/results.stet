@@ -7,10 +7,13 @@ import ./sound { in_decibels }
 import ./survey { Survey }
 import ./wording
 
+const first_steps = "To draw a group's area, go to one corner and press g. Then go to the opposite "
+  + "corner and press Space.\n\nPress w at each apartment window."
+
 const heading_style = Style { dim: true }
 
 pub fn show(survey: Survey) {
-  if survey.plaza.groups.is_empty() { return ui.text("There are no groups yet.") }
+  if survey.plaza.groups.is_empty() { return ui.text(first_steps) }
 
   if survey.accepted() is none {
     ui.label("✗ No setting works", style: Style { color: :red, bold: true })

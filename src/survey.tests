@@ -1,10 +1,8 @@
 import math { pi }
 import random
-import ./example
+import ./example { at }
 import ./grid { Extent, Heading, Square }
 import ./plaza { Group, Speaker, Window }
-
-fn at(column: Int, row: Int) -> Square { Square { column, row } }
 
 test "one group and one window, worked out by hand" {
   // The speaker is at (1, 1) and the far corners are 9 m east and 1 m to the side, which loses

@@ -1,6 +1,7 @@
 // A Session runs the view with no terminal.
-import ./example
-import ./plaza { Plaza }
+import ./example { at }
+import ./grid { Area }
+import ./plaza { Plaza, Speaker, Window }
 import ./puzzles { solved_example }
 
 // In these tests' keys, the arrow characters stand for the arrow keys.
@@ -112,4 +113,35 @@ test "Tab reaches an area whose corner is under its speaker" {
   for presses, item in plaza.items() {
     expect app_after(plaza, "\t".repeat(presses + 1)).selected() == item
   }
+}
+
+test "a group is drawn from either corner, and then its speaker is in hand" {
+  plaza = app_after(Plaza {}, "g←←↑ →rrr ↑↑↑w").plaza
+  expect plaza.groups.size == 1 and plaza.groups[0].area == Area.between(at(9, 8), at(11, 9))
+  expect plaza.groups[0].speaker == Speaker { square: at(12, 9), heading: :west }
+  expect plaza.windows == [Window { square: at(12, 6) }]
+}
+
+test "Esc abandons a new area" {
+  app = app_after(Plaza {}, "g→→\x1b")
+  expect app.plaza == Plaza {} and app.survey.plaza == Plaza {} and app.selected() is none
+}
+
+test "an area is resized from its south-east corner, but not over another" {
+  expect app_after(example.plaza(), "\ts→↑ ").plaza.groups[0].area
+    == Area.between(at(3, 4), at(7, 6))
+  expect screen_after(example.plaza(), "\ts→→→→→→→→ ").contains("No room")
+}
+
+test "nothing new goes on top of an area, and there's no 27th group" {
+  app = app_after(example.plaza(), "\t" + each("g", "w"))
+  expect app.plaza == example.plaza() and app.hand is :empty and app.notice.starts_with("No room")
+
+  full = app_after(Plaza {}, "←".repeat(11) + "g  →".repeat(20) + "↓" + "g  ←".repeat(6) + "g")
+  expect full.plaza.groups.size == 26 and full.notice.contains("only 26 letters")
+}
+
+test "x removes a window, or a group with its speaker" {
+  expect app_after(example.plaza(), "\x1b[Zx").plaza.windows == example.plaza().windows[..3]
+  expect app_after(example.plaza(), "\t\tx").plaza.groups == example.plaza().groups[1..]
 }
