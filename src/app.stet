@@ -1,7 +1,8 @@
 // What the organizer is doing, and what she can do next. Nothing here knows about keys or the
 // screen.
+import unicode
 import ./grid { Area, Heading, Square }
-import ./plaza { Group, Item, Plaza, Speaker, Window }
+import ./plaza { Group, Item, Name, Plaza, Speaker, Window }
 import ./survey { Survey }
 
 pub type Hand =
@@ -9,6 +10,7 @@ pub type Hand =
   | carrying(Item)
   // A group's area reaches from this square to the cursor.
   | stretching(group: Size, anchor: Square)
+  | naming(Item)
 
 pub type App {
   // The drawing as of the last finished change. It never has a fault.
@@ -20,6 +22,7 @@ pub type App {
   // The item that was last chosen or handled, which may share its square with another.
   chosen: Item? = none,
   pub notice: Text = "",
+  pub typed_name: Text = "",
 }
 
 pub fn App.new(plaza: Plaza) -> App {
@@ -31,7 +34,7 @@ pub fn App.new(plaza: Plaza) -> App {
 
 pub fn App.selected(self) -> Item? {
   match @hand {
-    :carrying(item) => item
+    :carrying(item) | :naming(item) => item
     :stretching(group, _) => :area(group)
     :empty => @chosen else @plaza.item_at(@cursor)
   }
@@ -62,6 +65,7 @@ pub fn App.step(edit self, heading: Heading) {
   var draft = copy @survey.plaza
   match @hand {
     :empty => @chosen = none
+    :naming(_) => return
     :carrying(item) => {
       if not draft.slide(item, heading) { return }
       @survey = Survey.of(draft)
@@ -140,6 +144,32 @@ pub fn App.turn(edit self, group: Size, eighths_clockwise: Int) {
   var draft = copy @survey.plaza
   edit speaker = draft.groups[group].speaker
   speaker.heading = speaker.heading.turned(eighths_clockwise)
+  @change_to(draft)
+}
+
+pub fn App.adjust(edit self, decibels: Int) {
+  var draft = copy @survey.plaza
+  if draft.adjust(@selected(), decibels) {
+    @change_to(draft)
+  } else {
+    @notice = "That's as far as it goes."
+  }
+}
+
+pub fn App.start_naming(edit self, item: Item) {
+  @hand = :naming(item)
+  @typed_name = @plaza.name_of(item)
+}
+
+pub fn App.finish_naming(edit self, item: Item) {
+  name = Name.of(unicode.trim(@typed_name)) else {
+    @notice = "A name can't have tabs or other control characters."
+    return
+  }
+
+  var draft = copy @plaza
+  draft.name_of(item) = name
+  @hand = :empty
   @change_to(draft)
 }
 

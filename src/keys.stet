@@ -1,6 +1,7 @@
 // What each key does.
 import extra/term_ui as ui
 import ./app { App }
+import ./plaza { Item }
 
 pub fn handle(edit app: App) {
   // A notice stays until the next key, which still does what it always does.
@@ -21,13 +22,27 @@ pub fn handle(edit app: App) {
     if ui.is_pressed(:char('R')) { app.turn(group, -1) }
   }
 
+  number = number_name(app.selected())
+  if ui.is_pressed(:char('+'), help: number) or ui.is_pressed(:char('=')) { app.adjust(1) }
+  if ui.is_pressed(:char('-')) { app.adjust(-1) }
+
   if ui.is_pressed(:char('q'), help: "quit") { ui.quit() }
+}
+
+fn number_name(item: Item?) -> Str {
+  match item {
+    none => "street noise"
+    some(:area(_)) => "margin"
+    some(:speaker(_)) => "power"
+    some(:window(_)) => "limit"
+  }
 }
 
 fn with_empty_hand(edit app: App) {
   if app.selected() is some(item) {
     if ui.is_pressed(:char(' '), help: "move") or ui.is_pressed(:enter) { app.pick_up(item) }
     if item.group() is some(group) and ui.is_pressed(:char('s'), help: "size") { app.resize(group) }
+    if ui.is_pressed(:char('n'), help: "name") { app.start_naming(item) }
     if ui.is_pressed(:char('x'), help: "remove") or ui.is_pressed(:delete) { app.remove(item) }
   }
 

@@ -5,6 +5,10 @@ import ./grid { Area, Extent, Heading, Square }
 // Each group is a letter on the map.
 const letters = "ABCDEFGHIJKLMNOPQRSTUVWXYZ"
 
+// Names are printed, and a file may come from anyone.
+pub type Name = Text
+  where it.chars.all(char => not char.is_unsafe_to_print()), "can't have control characters"
+
 pub type Margin = Int where 1 <= it <= 20
 pub type Loudness = Int where 30 <= it <= 80
 
@@ -12,8 +16,8 @@ pub type Loudness = Int where 30 <= it <= 80
 pub type Power = Int where 70 <= it <= 110
 
 pub data Speaker { square: Square, heading: Heading, power: Power = 100 }
-pub data Group { name: Text = "", area: Area, speaker: Speaker, margin: Margin = 6 }
-pub data Window { name: Text = "", square: Square, limit: Loudness = 55 }
+pub data Group { name: Name = "", area: Area, speaker: Speaker, margin: Margin = 6 }
+pub data Window { name: Name = "", square: Square, limit: Loudness = 55 }
 
 pub data Plaza {
   extent: Extent = Extent { columns: 22, rows: 19 },
@@ -130,5 +134,31 @@ pub fn Plaza.remove(edit self, item: Item) {
   match item {
     :area(group) | :speaker(group) => _ = @groups.remove(group)
     :window(index) => _ = @windows.remove(index)
+  }
+}
+
+// Changes an item's number, or with no item the street noise. Returns false at the end of its
+// range.
+pub fn Plaza.adjust(edit self, item: Item?, decibels: Int) -> Bool {
+  match item {
+    none => @street_noise = Loudness.of(@street_noise + decibels) else return false
+    some(:area(group)) =>
+      @groups[group].margin = Margin.of(@groups[group].margin + decibels) else return false
+    some(:speaker(group)) => {
+      edit speaker = @groups[group].speaker
+      speaker.power = Power.of(speaker.power + decibels) else return false
+    }
+    some(:window(index)) =>
+      @windows[index].limit = Loudness.of(@windows[index].limit + decibels) else return false
+  }
+
+  true
+}
+
+// A speaker goes by its group's name.
+pub fn Plaza.name_of(self, item: Item) -> edit Name {
+  match item {
+    :area(group) | :speaker(group) => @groups[group].name
+    :window(index) => @windows[index].name
   }
 }

@@ -4,6 +4,7 @@ import extra/tui { Style }
 import ./app { App }
 import ./map
 import ./keys
+import ./plaza { Item, letter }
 import ./results
 import ./wording
 
@@ -26,6 +27,15 @@ pub fn show(edit app: App) {
   status_line(app)
   ui.key_help()
   keys.handle(edit app)
+  if app.hand is :naming(item) { name_dialog(edit app, item) }
+}
+
+fn name_dialog(edit app: App, item: Item) {
+  owner: Text = if item.group() is some(group) { "group {letter(group)}" } else { item.words() }
+  ui.dialog("name", "Name of {owner}", () => {
+    if ui.text_input("name", edit app.typed_name) { app.finish_naming(item) }
+    if ui.is_pressed(:escape, help: "cancel") { app.put_back() }
+  })
 }
 
 fn status_line(app: App) {

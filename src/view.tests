@@ -145,3 +145,25 @@ test "x removes a window, or a group with its speaker" {
   expect app_after(example.plaza(), "\x1b[Zx").plaza.windows == example.plaza().windows[..3]
   expect app_after(example.plaza(), "\t\tx").plaza.groups == example.plaza().groups[1..]
 }
+
+test "+ and - change the number that's under the cursor" {
+  plaza = app_after(example.plaza(), "--\t+=\t-\t\t\t\t\t+").plaza
+  expect plaza.street_noise == 48 and plaza.windows[0].limit == 61
+  expect plaza.groups[0].margin == 8 and plaza.groups[0].speaker.power == 99
+}
+
+test "a number stops at the end of its range" {
+  app = app_after(example.plaza(), "\t------")
+  expect app.plaza.groups[0].margin == 1 and app.notice == "That's as far as it goes."
+}
+
+test "a name is typed in a dialog, where letters aren't commands" {
+  expect app_after(Plaza {}, "wn 广场 quay \r").plaza.windows[0].name == "广场 quay"
+  expect app_after(example.plaza(), "\t\tnrs\r").plaza.groups[0].name == "Fan dancers"
+  expect app_after(example.plaza(), "\tnxx\x1b").plaza == example.plaza()
+}
+
+test "a name can't have a control character" {
+  app = app_after(Plaza {}, "wn\x1b[200~a\tb\x1b[201~\r")
+  expect app.plaza.windows[0].name.is_empty() and app.notice.contains("control characters")
+}
