@@ -21,6 +21,8 @@ pub type App {
   pub readonly hand: Hand = :empty,
   // The item that was last chosen or handled, which may share its square with another.
   chosen: Item? = none,
+  past: List<Frozen<Plaza>> = [],
+  future: List<Frozen<Plaza>> = [],
   pub notice: Text = "",
   pub typed_name: Text = "",
 }
@@ -181,7 +183,30 @@ fn App.change_to(edit self, take draft: Plaza) {
   if @hand is :empty { @finish_change() }
 }
 
-fn App.finish_change(edit self) { @plaza = @survey.plaza }
+fn App.finish_change(edit self) {
+  if @survey.plaza == @plaza { return }
+
+  @past.push(Frozen.of(replace(edit @plaza, @survey.plaza)))
+  @future.clear()
+}
+
+pub fn App.undo(edit self) {
+  earlier = @past.pop() else return @notice.add("There's nothing to undo.")
+  @future.push(Frozen.of(@plaza))
+  @go_back_to(earlier.value)
+}
+
+pub fn App.redo(edit self) {
+  later = @future.pop() else return @notice.add("There's nothing to redo.")
+  @past.push(Frozen.of(@plaza))
+  @go_back_to(later.value)
+}
+
+fn App.go_back_to(edit self, version: Plaza) {
+  @plaza = version
+  @survey = Survey.of(version)
+  @chosen = none
+}
 
 // If it doesn't, the notice says why.
 fn App.allows(edit self, draft: Plaza) -> Bool {

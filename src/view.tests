@@ -167,3 +167,14 @@ test "a name can't have a control character" {
   app = app_after(Plaza {}, "wn\x1b[200~a\tb\x1b[201~\r")
   expect app.plaza.windows[0].name.is_empty() and app.notice.contains("control characters")
 }
+
+test "u undoes a whole move or a removal, and U does it again" {
+  expect app_after(example.plaza(), solve_example + "xu").plaza == solved_example()
+  expect app_after(example.plaza(), solve_example + "uuu").survey.plaza == example.plaza()
+  expect app_after(example.plaza(), solve_example + "uuuUUU").plaza == solved_example()
+}
+
+test "a move that goes nowhere isn't a change, and a new change ends redoing" {
+  expect app_after(example.plaza(), "\t →← u").notice == "There's nothing to undo."
+  expect app_after(Plaza {}, "wu+U").notice == "There's nothing to redo."
+}
