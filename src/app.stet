@@ -158,6 +158,19 @@ pub fn App.adjust(edit self, decibels: Int) {
   }
 }
 
+// Moves the nearest edge of the map out, or with -1 in. The cursor goes to that edge.
+pub fn App.move_edge(edit self, strips: Int) {
+  side = @plaza.extent.nearest_side(@cursor)
+  draft = @plaza.with_strip(side, strips) else {
+    @notice = "The {side.title} edge can't go any farther."
+    return
+  }
+
+  @cursor = draft.extent.edge_square(@cursor, side)
+  @chosen = none
+  @change_to(draft)
+}
+
 pub fn App.start_naming(edit self, item: Item) {
   @hand = :naming(item)
   @typed_name = @plaza.name_of(item)
@@ -205,6 +218,7 @@ pub fn App.redo(edit self) {
 fn App.go_back_to(edit self, version: Plaza) {
   @plaza = version
   @survey = Survey.of(version)
+  @cursor = version.extent.nearest(@cursor)
   @chosen = none
 }
 

@@ -42,6 +42,10 @@ pub fn Square.center(self) -> Point {
   }
 }
 
+pub fn Square.shifted(self, columns: Int, rows: Int) -> Square? {
+  Square { column: try Coordinate.of(@column + columns), row: try Coordinate.of(@row + rows) }
+}
+
 pub fn Point.words(self) -> Text { "{@east} m east, {@south} m south" }
 
 pub fn Extent.meters(self) -> (Int, Int) {
@@ -52,12 +56,30 @@ pub fn Extent.has(self, square: Square) -> Bool { square.column < @columns and s
 
 // Returns the next square in that direction, or none at the edge.
 pub fn Extent.neighbor(self, square: Square, heading: Heading) -> Square? {
-  next = Square {
-    column: try Coordinate.of(square.column + heading.eastward),
-    row: try Coordinate.of(square.row + heading.southward),
-  }
-
+  next = try square.shifted(heading.eastward, heading.southward)
   if @has(next) { next } else { none }
+}
+
+pub fn Extent.nearest_side(self, square: Square) -> Heading {
+  (north, south) = (square.row, @rows - 1 - square.row)
+  (west, east) = (square.column, @columns - 1 - square.column)
+  if min(north, south) <= min(west, east) {
+    if north <= south { :north } else { :south }
+  } else {
+    if west <= east { :west } else { :east }
+  }
+}
+
+// The last square on the way from this one toward a side of the map.
+pub fn Extent.edge_square(self, square: Square, side: Heading) -> Square {
+  var last = @nearest(square)
+  while @neighbor(last, side) is some(next) { last = next }
+  last
+}
+
+// The square of the map that's nearest to one that may be outside it.
+pub fn Extent.nearest(self, square: Square) -> Square {
+  Square { column: min(square.column, @columns - 1), row: min(square.row, @rows - 1) }
 }
 
 pub fn Area.between(one: Square, other: Square) -> Area {

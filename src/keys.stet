@@ -51,6 +51,8 @@ fn with_empty_hand(edit app: App) {
   if ui.is_pressed(:char('g'), help: if is_open { "new group" } else { "" }) { app.add_group() }
   if ui.is_pressed(:char('w'), help: if is_open { "new window" } else { "" }) { app.add_window() }
 
+  if ui.is_pressed(:char('>')) { app.move_edge(1) }
+  if ui.is_pressed(:char('<')) { app.move_edge(-1) }
   if ui.is_pressed(:char('u'), help: "undo") { app.undo() }
   if ui.is_pressed(:char('U')) { app.redo() }
   if ui.is_pressed(:tab, help: "next") { app.select_next(1) }

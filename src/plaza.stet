@@ -1,6 +1,6 @@
 // What the organizer draws: the groups' areas, their speakers and the windows. The numbers here are
 // the ones that she sets, in whole decibels.
-import ./grid { Area, Extent, Heading, Square }
+import ./grid { Area, Extent, Heading, Side, Square }
 
 // Each group is a letter on the map.
 const letters = "ABCDEFGHIJKLMNOPQRSTUVWXYZ"
@@ -161,4 +161,27 @@ pub fn Plaza.name_of(self, item: Item) -> edit Name {
     :area(group) | :speaker(group) => @groups[group].name
     :window(index) => @windows[index].name
   }
+}
+
+// The plaza with a strip of squares added on one side, or with -1 taken away. It's none if that
+// would cut something off, or if a map can't be that size.
+pub fn Plaza.with_strip(take self, side: Heading, strips: Int) -> Plaza? {
+  @extent = Extent {
+    columns: try Side.of(@extent.columns + strips * side.eastward.abs()),
+    rows: try Side.of(@extent.rows + strips * side.southward.abs()),
+  }
+
+  // Squares are counted from the north and the west.
+  (columns, rows) =
+    (if side is :west { strips } else { 0 }, if side is :north { strips } else { 0 })
+  for edit group in @groups {
+    group.speaker.square = try group.speaker.square.shifted(columns, rows)
+    group.area = Area {
+      north_west: try group.area.north_west.shifted(columns, rows),
+      south_east: try group.area.south_east.shifted(columns, rows),
+    }
+  }
+
+  for edit window in @windows { window.square = try window.square.shifted(columns, rows) }
+  if @fault() is none { self } else { none }
 }

@@ -1,6 +1,6 @@
 // A Session runs the view with no terminal.
 import ./example { at }
-import ./grid { Area }
+import ./grid { Area, Extent }
 import ./plaza { Plaza, Speaker, Window }
 import ./puzzles { solved_example }
 
@@ -177,4 +177,41 @@ test "u undoes a whole move or a removal, and U does it again" {
 test "a move that goes nowhere isn't a change, and a new change ends redoing" {
   expect app_after(example.plaza(), "\t →← u").notice == "There's nothing to undo."
   expect app_after(Plaza {}, "wu+U").notice == "There's nothing to redo."
+}
+
+test "the map grows on the side that's nearest, and the plan is the same" {
+  (arrow, columns, rows) = each(("↑", 0, 2), ("←", 2, 0), ("↓", 0, 0), ("→", 0, 0))
+  grown = app_after(solved_example(), arrow.repeat(7) + ">>")
+  expect grown.plaza.extent.columns + grown.plaza.extent.rows == 22 + 19 + 2
+  expect grown.plaza.windows[0].square == at(4 + columns, rows)
+  expect grown.survey.setting()?.window_levels
+    == App.new(solved_example()).survey.setting()?.window_levels
+  expect app_after(solved_example(), arrow.repeat(7) + ">><<").plaza == solved_example()
+}
+
+test "an edge stops at a window, and at the largest map" {
+  app = app_after(example.plaza(), each("↑", "←", "→").repeat(7) + "<")
+  expect app.plaza == example.plaza() and app.notice.contains("can't go any farther")
+  expect app_after(Plaza {}, ">".repeat(90)).plaza.extent.rows == 100
+}
+
+// Each of these is one key. The arrows are there twice, since most changes need a few.
+const all_keys = "↑↓←→↑↓←→  \t\t\r\x1bgwsxnrR+-<>uU"
+
+test "no keys leave a faulty drawing or an old verdict, and all can be undone" (
+  choices: List<u8>,
+  is_empty: Bool,
+) {
+  start = if is_empty { Plaza { extent: Extent { columns: 4, rows: 3 } } } else { solved_example() }
+  keys = all_keys.char_list()
+  var app = App.new(start)
+  for choice in choices {
+    _ = play(edit app, "{keys[choice % keys.size]}", (60, 12))
+    expect app.plaza.fault() is none and app.survey.plaza.extent.has(app.cursor)
+    expect app.hand is not :empty or app.survey.plaza == app.plaza
+  }
+
+  app.put_back()
+  for _ in choices { app.undo() }
+  expect app.plaza == start
 }
