@@ -25,8 +25,6 @@ pub fn handle(edit app: App) {
   number = number_name(app.selected())
   if ui.is_pressed(:char('+'), help: number) or ui.is_pressed(:char('=')) { app.adjust(1) }
   if ui.is_pressed(:char('-')) { app.adjust(-1) }
-
-  if ui.is_pressed(:char('q'), help: "quit") { ui.quit() }
 }
 
 fn number_name(item: Item?) -> Str {
@@ -57,9 +55,15 @@ fn with_empty_hand(edit app: App) {
   if ui.is_pressed(:char('U')) { app.redo() }
   if ui.is_pressed(:tab, help: "next") { app.select_next(1) }
   if ui.is_pressed(:tab, mods: :shift) { app.select_next(-1) }
+  if ui.is_pressed(:char('q'), help: "quit") { ui.quit() }
 }
 
 fn while_holding(edit app: App) {
   if ui.is_pressed(:char(' '), help: "put down") or ui.is_pressed(:enter) { app.put_down() }
   if ui.is_pressed(:escape, help: "put back") { app.put_back() }
+
+  // What's in hand isn't saved yet, though it's on the screen.
+  if ui.is_pressed(:char('q')) {
+    app.notice = "First put it down with Space, or back with Esc."
+  }
 }

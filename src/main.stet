@@ -1,6 +1,6 @@
-// plaza
+// plaza FILE
 //
-// Shows a screen on the terminal until the user quits.
+// Edits the plaza in FILE on the terminal, and saves it as it changes.
 import cli
 import io
 import screen_io { ScreenIo }
@@ -9,21 +9,39 @@ import extra/term_ui as ui
 import ./app { App }
 import ./example
 import ./plaza { Plaza }
+import ./storage { Storage }
 import ./view
 
 // Finds the quietest volumes at which dance groups can share a plaza.
-data Options is cli.Cli {
-  example: Bool,  // start with a sample plaza
+data Options {
+  file: cli.File,  // where the plaza is kept; it's made if it's missing
+  example: Bool,   // start a new FILE with a sample plaza
 }
+
+Options is cli.Cli { file as "FILE" }
 
 // How long the program has to finish after a signal such as SIGTERM.
 const time_to_stop = 5s
+const save_delay = 250ms
+
+type State { app: App, storage: Storage, save_warning: Text = "" }
+
+// After a failure she can go on drawing, and the save is tried again.
+fn autosave(edit state: State) {
+  if state.storage.holds(state.app.plaza) { return state.save_warning.clear() }
+
+  if ui.every("save", save_delay) {
+    state.storage.save(state.app.plaza) catch e { state.save_warning = "Not saved: {e}" }
+  }
+}
 
 // Takes over the terminal, runs the view until it ends, and then puts the terminal back.
-fn run_on_screen(edit app: App) -> ui.Ending {
+fn run_on_screen(edit state: State) -> ui.Ending {
   (ending, received) = terminal.full_screen(time_to_stop, screen => with ScreenIo = screen.io() {
-    ui.run(edit app, (edit draft, edit provider) => with ui.View = edit provider {
-      view.show(edit draft)
+    options = ui.Options { uses_mouse: false, uses_alt: false }
+    ui.run(edit state, options, (edit draft, edit provider) => with ui.View = edit provider {
+      view.show(edit draft.app, draft.save_warning)
+      autosave(edit draft)
     })
   })
 
@@ -32,16 +50,29 @@ fn run_on_screen(edit app: App) -> ui.Ending {
   ending
 }
 
-fn main() -> u8 {
-  options = cli.read<Options>("plaza") catch e { return cli.report(e) }
-  var app = App.new(if options.example { example.plaza() } else { Plaza {} })
-  ending = run_on_screen(edit app) catch e {
+fn edit_plaza(take state: State) -> u8 {
+  ending = run_on_screen(edit state) catch e {
     return io.report(1, "plaza: can't use the terminal: {e}")
   }
 
-  // Save the user's work however it ended, but act on what they chose only after a quit.
+  state.storage.save(state.app.plaza) catch e {
+    Console.print(storage.encode(state.app.plaza))
+    return io.report(1, "plaza: can't save the plaza, so it's printed above: {e}")
+  }
+
   match ending {
     :quit => 0
     :interrupted => 130  // as a shell reports Ctrl-C
   }
+}
+
+fn main() -> u8 {
+  options = cli.read<Options>("plaza") catch e { return cli.report(e) }
+  file = Storage.open(options.file.path()) catch e { return io.report(1, "plaza: {e}") }
+  if options.example and file.saved is not none {
+    return io.report(1, "plaza: that file already has a plaza, so leave out --example")
+  }
+
+  start = file.saved else if options.example { example.plaza() } else { Plaza {} }
+  edit_plaza(State { app: App.new(start), storage: file })
 }

@@ -1,14 +1,18 @@
 // These tests run the real main on a fake terminal. Time is simulated, so waiting takes no time.
 import sockets { FakeSignals }
-import system { FakeEnv, FakeLog, FakeStdin, FakeStdout }
+import system { FakeDisk, FakeEnv, FakeLog, FakeStdin, FakeStdout }
+import tasks
 import unix { FakeTerminal }
 
-with Env = FakeEnv.new(),
+with Env = FakeEnv { vars: Map(), arguments: ["plaza.json"] },
+  Fs, Disk, FileInfo, FileControl = FakeDisk.new(),
   Log = FakeLog.new(),
   Signals = FakeSignals.new(),
   Stdin = FakeStdin { input: [], stays_open: true },
   Stdout, Console = FakeStdout.new(),
   Terminal = FakeTerminal.new()
+
+fn saved_window_count() -> Int? { Storage.open("plaza.json").saved?.windows.size }
 
 test "q quits, and the terminal is put back" {
   // If the q were lost, the program would rightly keep running.
@@ -19,20 +23,61 @@ test "q quits, and the terminal is put back" {
   expect Stdout.out.contains("Plaza")
 }
 
-test "Ctrl-C isn't a success" {
+test "Ctrl-C isn't a success, but the last change is saved" {
   run_as_written()
-  Stdin.after(1s, "\x03")
-  expect main() == 130
+  Stdin.after(1s, "w\x03")
+  expect main() == 130 and saved_window_count() == 1
 }
 
 test "the terminal is put back after SIGTERM" {
   run_as_written()  // If the signal were lost, the program would rightly keep running.
+  Stdin.after(900ms, "w")
   Signals.after(1s, :term)
   _ = main()
-  expect Terminal.mode is :normal and Signals.exit_signal == :term
+  expect Terminal.mode is :normal and Signals.exit_signal == :term and saved_window_count() == 1
 }
 
 test "it says so if there's no terminal" {
   Terminal.attached = false
   expect main() == 1 and Log.lines.any(line => line.contains("can't use the terminal"))
+}
+
+test "a change is saved while the program runs, and the next run has it" {
+  run_as_written()
+  Stdin.after(1s, "w")
+  Stdin.after(3s, "q")
+  (code, count_meanwhile) = tasks.all(
+    () => main(),
+    () => {
+      _ = tasks.sleep(2s)
+      saved_window_count()
+    },
+  )
+  expect code == 0 and count_meanwhile == 1
+
+  Stdin.after(1s, "\x1b[Cwq")
+  expect main() == 0 and saved_window_count() == 2
+}
+
+test "a plaza that can't be saved is printed at the end" {
+  run_as_written()
+  Fs.free_bytes = 0
+  Stdin.after(1s, "w")
+  Stdin.after(2s, "q")
+  expect main() == 1 and Stdout.out.contains("Not saved") and Stdout.out.contains(`"limit": 55`)
+}
+
+test "a file that isn't a plaza is left alone" {
+  run_as_written()
+  Fs.files["plaza.json"] = copy "shopping list".bytes
+  expect main() == 1 and Fs.files["plaza.json"] == "shopping list"
+  expect Log.lines.any(line => line.contains("doesn't hold a plaza"))
+}
+
+test "--example starts a new file, and never replaces a plaza" {
+  run_as_written()
+  Env.arguments = ["plaza.json", "--example"]
+  Stdin.after(1s, "wq")
+  expect main() == 0 and saved_window_count() == 5
+  expect main() == 1 and saved_window_count() == 5
 }

@@ -1,5 +1,6 @@
 // What the organizer draws: the groups' areas, their speakers and the windows. The numbers here are
 // the ones that she sets, in whole decibels.
+import json { Json }
 import ./grid { Area, Extent, Heading, Side, Square }
 
 // Each group is a letter on the map.
@@ -25,6 +26,8 @@ pub data Plaza {
   groups: List<Group> = [],
   windows: List<Window> = [],
 }
+
+pub Plaza is Json { is_saved = true }
 
 // Something on the map, by the position of its group or window.
 pub type Item = area(Size) | speaker(Size) | window(Size)

@@ -9,7 +9,7 @@ import ./results
 import ./wording
 
 // This runs again after every key or timer, so change the state only inside a handler.
-pub fn show(edit app: App) {
+pub fn show(edit app: App, save_warning: Str = "") {
   (width, depth) = app.survey.plaza.extent.meters()
   ui.row(height: :fill, () => {
     ui.panel(
@@ -23,6 +23,10 @@ pub fn show(edit app: App) {
       () => ui.scroll("results", takes_focus: false, () => results.show(app.survey)),
     )
   })
+
+  if not save_warning.is_empty() {
+    ui.label(save_warning, style: Style { color: :red, bold: true })
+  }
 
   status_line(app)
   ui.key_help()

@@ -215,3 +215,7 @@ test "no keys leave a faulty drawing or an old verdict, and all can be undone" (
   for _ in choices { app.undo() }
   expect app.plaza == start
 }
+
+test "q doesn't drop what's in hand" {
+  expect screen_after(example.plaza(), "\t →q").contains("First put it down")
+}

@@ -1,0 +1,61 @@
+// The file that a plaza is kept in.
+import io
+import json
+import system
+import ./plaza { Plaza }
+
+pub type Storage {
+  path: Path,
+  // The plaza that the file is known to hold, if any.
+  pub readonly saved: Plaza?,
+  // What this run has read or written, and so may replace. A save that fails may still have been
+  // written, so there can be several.
+  own_contents: List<List<u8>>,
+}
+
+pub type Unreadable = file(io.Error) | format(json.Error) | drawing(plaza.Fault)
+
+pub Unreadable is Shown {
+  fn text(self) -> LogLine {
+    match self {
+      :file(problem) => "{problem}"
+      :format(problem) => "that file doesn't hold a plaza: {problem}"
+      :drawing(fault) => "that plaza can't be laid out: {system.unquoted_line(fault.words())}"
+    }
+  }
+}
+
+pub fn Storage.open(path: Path) -> Storage {
+  contents = io.read(path) catch e {
+    if e.reason is :missing { return Storage { path, saved: none, own_contents: [] } }
+    fail Unreadable.file(e)
+  }
+
+  saved = json.decode_saved<Plaza>(contents) catch e { fail Unreadable.format(e) }
+  if saved.fault() is some(fault) { fail Unreadable.drawing(fault) }
+  Storage { path, saved, own_contents: [contents] }
+}
+
+pub fn Storage.holds(self, plaza: Plaza) -> Bool { @saved is some(saved) and saved == plaza }
+
+// Fails with `changed` if someone else has written the file, rather than erase their work.
+pub fn Storage.save(edit self, plaza: Plaza) {
+  if @holds(plaza) { return }
+
+  contents = encode(plaza).into_bytes()
+  path = copy @path
+  io.update(path, wait: 1s, found => {
+    if found is some(bytes) and not @own_contents.any(own => own == bytes) {
+      fail io.error(path, :changed)
+    }
+
+    @saved = none
+    @own_contents.push_unique(contents)
+    contents
+  })
+
+  @saved = plaza
+  @own_contents = [contents]
+}
+
+pub fn encode(plaza: Plaza) -> Text { json.pretty(json.encode(plaza)) + "\n" }

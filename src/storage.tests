@@ -1,0 +1,63 @@
+import system { FakeDisk }
+import tasks
+import ./example
+import ./puzzles { solved_example }
+
+with Fs, Disk, FileInfo, FileControl = FakeDisk.new()
+
+const file = "plaza.json"
+
+test "a plaza reads back as it was saved" {
+  var storage = Storage.open(file)
+  expect storage.saved is none
+  storage.save(example.plaza())
+  storage.save(solved_example())
+  expect Storage.open(file).saved == solved_example()
+}
+
+test "a file that's been edited into something impossible is refused" {
+  (good, bad) = each(
+    (`"margin": 6`, `"margin": 0`),
+    (`"margin"`, `"margins"`),
+    (`"rows": 19`, `"rows": 101`),
+    (`"column": 3`, `"column": 7`),
+    (`Tango`, `\u001b[2J`),
+  )
+  io.save(file, encode(example.plaza()).replace(good, bad))
+  expect Storage.open(file) fails :format(_)
+
+  io.save(file, encode(example.plaza()).replace(`"rows": 19`, `"rows": 9`))
+  expect Storage.open(file) fails :drawing(:off_the_map(_))
+}
+
+test "of two runs that save at the same time, one is refused" {
+  run_as_written()  // On a failing disk, both could be.
+  opened = Storage.open(file)
+  (first_saved, second_saved) = tasks.all(
+    () => save_in_another_run(opened, example.plaza()),
+    () => save_in_another_run(opened, solved_example()),
+  )
+
+  expect first_saved != second_saved
+  expect Storage.open(file).saved == if first_saved { example.plaza() } else { solved_example() }
+}
+
+fn save_in_another_run(take storage: Storage, plaza: Plaza) -> Bool {
+  try_save(edit storage, plaza)
+}
+
+fn try_save(edit storage: Storage, plaza: Plaza) -> Bool {
+  storage.save(plaza) catch _ { return false }
+  true
+}
+
+test "a failing disk leaves the old plaza or the new one, and saving then carries on" {
+  var storage = Storage.open(file)
+  storage.save(example.plaza())
+  was_saved = simulate(() => try_save(edit storage, solved_example()))
+  found = Storage.open(file).saved
+  expect found == solved_example() or (not was_saved and found == example.plaza())
+
+  storage.save(example.plaza())
+  expect Storage.open(file).saved == example.plaza()
+}
