@@ -24,6 +24,8 @@ pub type App {
   past: List<Frozen<Plaza>> = [],
   future: List<Frozen<Plaza>> = [],
   pub notice: Text = "",
+  // Whoever runs the app writes the sheet, and clears this.
+  pub wants_sheet: Bool = false,
   pub typed_name: Text = "",
 }
 

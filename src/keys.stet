@@ -55,6 +55,7 @@ fn with_empty_hand(edit app: App) {
   if ui.is_pressed(:char('U')) { app.redo() }
   if ui.is_pressed(:tab, help: "next") { app.select_next(1) }
   if ui.is_pressed(:tab, mods: :shift) { app.select_next(-1) }
+  if ui.is_pressed(:char('p'), help: "print") { app.wants_sheet = true }
   if ui.is_pressed(:char('q'), help: "quit") { ui.quit() }
 }
 
@@ -63,7 +64,7 @@ fn while_holding(edit app: App) {
   if ui.is_pressed(:escape, help: "put back") { app.put_back() }
 
   // What's in hand isn't saved yet, though it's on the screen.
-  if ui.is_pressed(:char('q')) {
+  if ui.is_pressed(:char('q')) or ui.is_pressed(:char('p')) {
     app.notice = "First put it down with Space, or back with Esc."
   }
 }

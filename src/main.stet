@@ -9,14 +9,19 @@ import extra/term_ui as ui
 import ./app { App }
 import ./example
 import ./plaza { Plaza }
+import ./sheet
 import ./storage { Storage }
+import ./survey { Survey }
 import ./view
+import ./wording
 
 // Finds the quietest volumes at which dance groups can share a plaza.
 data Options {
-  file: cli.File,  // where the plaza is kept; it's made if it's missing
-  example: Bool,   // start a new FILE with a sample plaza
-}
+  file: cli.File,    // where the plaza is kept; it's made if it's missing
+  example: Bool,     // start a new FILE with a sample plaza
+  print: Bool,       // print the arrangement on standard output, without opening the screen
+  sheet: cli.File?,  // where the p key writes the arrangement (default: arrangement.txt)
+} where not (print and (example or sheet is not none)), "--print can't go with other options"
 
 Options is cli.Cli { file as "FILE" }
 
@@ -24,7 +29,7 @@ Options is cli.Cli { file as "FILE" }
 const time_to_stop = 5s
 const save_delay = 250ms
 
-type State { app: App, storage: Storage, save_warning: Text = "" }
+type State { app: App, storage: Storage, sheet_path: Path, save_warning: Text = "" }
 
 // After a failure she can go on drawing, and the save is tried again.
 fn autosave(edit state: State) {
@@ -35,6 +40,18 @@ fn autosave(edit state: State) {
   }
 }
 
+// Returns what to tell the organizer.
+fn write_sheet(state: State) -> Text {
+  survey = state.app.survey
+  text = sheet.of(survey) else return "Not printed: {sheet.why_not(survey)}."
+  if io.is_same_file(state.sheet_path, state.storage.path) {
+    return "Not printed: the sheet would replace the plaza's own file."
+  }
+
+  io.save(state.sheet_path, text)
+  "The arrangement is in {state.sheet_path.display()}, ready to print."
+}
+
 // Takes over the terminal, runs the view until it ends, and then puts the terminal back.
 fn run_on_screen(edit state: State) -> ui.Ending {
   (ending, received) = terminal.full_screen(time_to_stop, screen => with ScreenIo = screen.io() {
@@ -42,6 +59,9 @@ fn run_on_screen(edit state: State) -> ui.Ending {
     ui.run(edit state, options, (edit draft, edit provider) => with ui.View = edit provider {
       view.show(edit draft.app, draft.save_warning)
       autosave(edit draft)
+      if replace(edit draft.app.wants_sheet, false) {
+        draft.app.notice = write_sheet(draft) catch e { "Not printed: {e}" }
+      }
     })
   })
 
@@ -66,13 +86,30 @@ fn edit_plaza(take state: State) -> u8 {
   }
 }
 
+fn print_sheet(plaza: Plaza) -> u8 {
+  survey = Survey.of(plaza)
+  text = sheet.of(survey) else {
+    io.print_error("plaza: {sheet.why_not(survey)}")
+    for sentence in wording.conflicts(survey) { io.print_error(sentence) }
+    return 1
+  }
+
+  io.write_stdout(text) catch e { return io.report(1, "plaza: can't print: {e}") }
+  0
+}
+
 fn main() -> u8 {
   options = cli.read<Options>("plaza") catch e { return cli.report(e) }
   file = Storage.open(options.file.path()) catch e { return io.report(1, "plaza: {e}") }
+  if options.print {
+    return print_sheet(file.saved else return io.report(1, "plaza: there's no such file"))
+  }
+
   if options.example and file.saved is not none {
     return io.report(1, "plaza: that file already has a plaza, so leave out --example")
   }
 
   start = file.saved else if options.example { example.plaza() } else { Plaza {} }
-  edit_plaza(State { app: App.new(start), storage: file })
+  sheet_path: Path = if options.sheet is some(named) { named.path() } else { "arrangement.txt" }
+  edit_plaza(State { app: App.new(start), storage: file, sheet_path })
 }

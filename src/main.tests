@@ -2,12 +2,14 @@
 import sockets { FakeSignals }
 import system { FakeDisk, FakeEnv, FakeLog, FakeStdin, FakeStdout }
 import tasks
-import unix { FakeTerminal }
+import unix { FakeStderr, FakeTerminal }
+import ./puzzles { solved_example }
 
 with Env = FakeEnv { vars: Map(), arguments: ["plaza.json"] },
   Fs, Disk, FileInfo, FileControl = FakeDisk.new(),
   Log = FakeLog.new(),
   Signals = FakeSignals.new(),
+  Stderr = FakeStderr {},
   Stdin = FakeStdin { input: [], stays_open: true },
   Stdout, Console = FakeStdout.new(),
   Terminal = FakeTerminal.new()
@@ -80,4 +82,45 @@ test "--example starts a new file, and never replaces a plaza" {
   Stdin.after(1s, "wq")
   expect main() == 0 and saved_window_count() == 5
   expect main() == 1 and saved_window_count() == 5
+}
+
+fn put_in_file(plaza: Plaza) { io.save("plaza.json", storage.encode(plaza)) }
+
+test "p writes the sheet for the plaza as it is at that moment" {
+  run_as_written()
+  put_in_file(solved_example())
+  Stdin.after(1s, "-p-")
+  Stdin.after(2s, "q")
+  expect main() == 0 and io.read_text("arrangement.txt").contains("street at 49 dB")
+}
+
+test "p writes nothing if no setting works" {
+  run_as_written()
+  put_in_file(example.plaza())
+  Stdin.after(1s, "p")
+  Stdin.after(2s, "q")
+  expect main() == 0 and not io.exists("arrangement.txt") and Stdout.out.contains("Not printed")
+}
+
+test "the sheet never replaces the plaza's file" {
+  run_as_written()
+  Env.arguments = ["plaza.json", "--sheet", "./plaza.json"]
+  put_in_file(solved_example())
+  Stdin.after(1s, "p")
+  Stdin.after(2s, "q")
+  expect main() == 0 and Storage.open("plaza.json").saved == solved_example()
+}
+
+test "--print gives the sheet, or names the conflict" {
+  run_as_written()
+  Env.arguments = ["plaza.json", "--print"]
+  Terminal.attached = false
+  expect main() == 1 and not io.exists("plaza.json")
+
+  put_in_file(example.plaza())
+  expect main() == 1 and Stdout.out.is_empty()
+  expect Stderr.bytes.contains("B (Tango) and C (Drum yangge) drown each other out")
+
+  put_in_file(solved_example())
+  expect main() == 0 and Stdout.out.starts_with("SHARING THE DANCE PLAZA")
 }

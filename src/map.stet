@@ -4,7 +4,7 @@ import ./grid { Area, Point, Square, meters_per_square }
 import ./plaza { letter }
 import ./survey { Survey }
 
-const columns_per_square = 2
+pub const columns_per_square = 2
 
 // Red is kept for trouble.
 const group_colors: List<Color> = [:cyan, :yellow, :magenta, :green, :blue, :numbered(208)]

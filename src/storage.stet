@@ -5,7 +5,7 @@ import system
 import ./plaza { Plaza }
 
 pub type Storage {
-  path: Path,
+  pub readonly path: Path,
   // The plaza that the file is known to hold, if any.
   pub readonly saved: Plaza?,
   // What this run has read or written, and so may replace. A save that fails may still have been

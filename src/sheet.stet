@@ -1,0 +1,105 @@
+// The arrangement as plain text, to print and take to the plaza.
+import unicode
+import ./grid { Square, meters_per_square }
+import ./map
+import ./plaza { Plaza, letter }
+import ./sound { in_decibels, top_step }
+import ./survey { Setting, Survey }
+
+// The rulers are marked every this many squares.
+const ruler_gap = 5
+const ruler_width = 4
+
+// There's a sheet only for an accepted plan that has a group in it.
+pub fn of(survey: Survey) -> Text? {
+  setting = try survey.accepted()
+  plaza = survey.plaza
+  if plaza.groups.is_empty() { return none }
+
+  var sections: List<Text> = [
+    "SHARING THE DANCE PLAZA\n",
+    "Set each dial to this step, out of {top_step}. Places are in meters east and south\n"
+      + "of the map's north-west corner.\n",
+    speakers_table(plaza, setting),
+    drawing(survey),
+    "A→ speaker and the way it faces   a dancing area   * worst spot   #1 window\n",
+    "With the street at {plaza.street_noise} dB, each song is this far above the rest.\n",
+    groups_table(plaza, setting),
+  ]
+
+  if not plaza.windows.is_empty() { sections.push(windows_table(plaza, setting)) }
+  sections.join("\n")
+}
+
+fn place(point: grid.Point) -> Text { "{point.east}, {point.south}" }
+
+fn speakers_table(plaza: Plaza, setting: Setting) -> Text {
+  var rows: List<List<Text>> = [["Speaker", "Dial", "Place", "Facing", "Power"]]
+  for index, group in plaza.groups {
+    speaker = group.speaker
+    rows.push([
+      "{letter(index)} {group.name}",
+      "{setting.dials[index]}",
+      place(speaker.square.center()),
+      speaker.heading.title,
+      "{speaker.power} dB",
+    ])
+  }
+
+  unicode.format_table(rows, [:left, :right, :left, :left, :right])
+}
+
+fn groups_table(plaza: Plaza, setting: Setting) -> Text {
+  var rows: List<List<Text>> = [["Group", "From", "To", "Worst spot", "Lead", "Margin"]]
+  for index, group in plaza.groups {
+    (first, last) = group.area.corners()
+    worst = setting.worst_spots[index]
+    rows.push([
+      "{letter(index)} {group.name}",
+      place(first),
+      place(last),
+      place(worst.point),
+      "{in_decibels(worst.lead)} dB",
+      "{group.margin} dB",
+    ])
+  }
+
+  unicode.format_table(rows, [:left, :left, :left, :left, :right, :right])
+}
+
+fn windows_table(plaza: Plaza, setting: Setting) -> Text {
+  var rows: List<List<Text>> = [["Window", "Place", "Music", "Limit"]]
+  for index, window in plaza.windows {
+    rows.push([
+      "#{index + 1} {window.name}",
+      place(window.square.center()),
+      "{in_decibels(setting.window_levels[index])} dB",
+      "{window.limit} dB",
+    ])
+  }
+
+  unicode.format_table(rows, [:left, :left, :right, :right])
+}
+
+fn drawing(survey: Survey) -> Text {
+  extent = survey.plaza.extent
+  var ruler = " ".repeat(ruler_width)
+  for column in 0..extent.columns by ruler_gap {
+    ruler.add("{column * meters_per_square}".pad_end(ruler_gap * map.columns_per_square))
+  }
+
+  var lines = "{ruler.trim_end()}\n"
+  for row in 0..extent.rows {
+    mark: Text = if row % ruler_gap == 0 { "{row * meters_per_square} " } else { "" }
+    var line = mark.pad_start(ruler_width)
+    for column in 0..extent.columns { line.add(map.tile(survey, Square { column, row }).text) }
+    lines.add("{line.trim_end()}\n")
+  }
+
+  lines
+}
+
+// Why `of` has no sheet for this survey.
+pub fn why_not(survey: Survey) -> Str {
+  if survey.plaza.groups.is_empty() { "there are no groups" } else { "no setting works" }
+}
