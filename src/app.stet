@@ -26,6 +26,8 @@ pub type App {
   pub notice: Text = "",
   // Whoever runs the app writes the sheet, and clears this.
   pub wants_sheet: Bool = false,
+  pub shows_sound: Bool = false,
+  pub shows_help: Bool = false,
   pub typed_name: Text = "",
 }
 
@@ -171,6 +173,13 @@ pub fn App.move_edge(edit self, strips: Int) {
   @cursor = draft.extent.edge_square(@cursor, side)
   @chosen = none
   @change_to(draft)
+}
+
+pub fn App.toggle_sound(edit self) {
+  @shows_sound = not @shows_sound
+  if @shows_sound and @survey.music_level(@cursor.center()) is none {
+    @notice = "Sound levels will show once there are groups that can all hear."
+  }
 }
 
 pub fn App.start_naming(edit self, item: Item) {

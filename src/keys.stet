@@ -1,7 +1,18 @@
 // What each key does.
 import extra/term_ui as ui
+import extra/tui { Key }
 import ./app { App }
+import ./grid { Heading }
 import ./plaza { Item }
+
+const directions: List<(Key, Char, Heading)> = [
+  (:up, 'k', :north),
+  (:down, 'j', :south),
+  (:left, 'h', :west),
+  (:right, 'l', :east),
+]
+
+const long_stride = 5
 
 pub fn handle(edit app: App) {
   // A notice stays until the next key, which still does what it always does.
@@ -10,10 +21,15 @@ pub fn handle(edit app: App) {
     false
   })
 
-  if ui.is_pressed(:up) { app.step(:north) }
-  if ui.is_pressed(:down) { app.step(:south) }
-  if ui.is_pressed(:left) { app.step(:west) }
-  if ui.is_pressed(:right) { app.step(:east) }
+  for (arrow, letter, heading) in directions {
+    if ui.is_pressed(arrow) or ui.is_pressed(:char(letter)) { app.step(heading) }
+    if ui.is_pressed(arrow, mods: :shift) {
+      for _ in 0..long_stride { app.step(heading) }
+    }
+  }
+
+  if ui.is_pressed(:char('?'), help: "help") { app.shows_help = true }
+  if ui.is_pressed(:char('v')) { app.toggle_sound() }
 
   if app.hand is :empty { with_empty_hand(edit app) } else { while_holding(edit app) }
 

@@ -2,6 +2,7 @@
 import extra/tui { Color, Frame, Run, Style }
 import ./grid { Area, Point, Square, meters_per_square }
 import ./plaza { letter }
+import ./sound { tenths_per_decibel }
 import ./survey { Survey }
 
 pub const columns_per_square = 2
@@ -50,6 +51,30 @@ pub fn tile(survey: Survey, square: Square) -> Run {
   }
 }
 
+// From blue at 45 dB or less, through green and yellow, to red at over 70 dB.
+table heat_color(decibels: Int) -> u8 {
+  ..=45   => 25
+  46..=50 => 31
+  51..=55 => 71
+  56..=60 => 142
+  61..=65 => 178
+  66..=70 => 202
+  else    => 196
+}
+
+// Open ground shows the music's level in whole decibels, rounded up as a window's would be.
+fn sound_tile(survey: Survey, square: Square) -> Run {
+  if survey.plaza.item_at(square) is not none { return tile(survey, square) }
+
+  level = survey.music_level(square.center()) else return tile(survey, square)
+  decibels = level.ceil_div(tenths_per_decibel)
+  Run {
+    text: if decibels < 0 { "--" } else if decibels > 99 { "++" } else { decibels.zero_pad(2) },
+    // The digits run together, so every other column is dimmer.
+    style: Style { color: :numbered(heat_color(decibels)), dim: square.column % 2 == 1 },
+  }
+}
+
 // A point on an area's east or south edge belongs to the square that's inside.
 fn square_of(point: Point, area: Area) -> Square {
   Square {
@@ -64,7 +89,7 @@ fn first_shown(cursor: Int, room: Int, side: Int) -> Int {
 }
 
 // Draws as much of the map as fits, around the cursor.
-pub fn draw(edit frame: Frame, survey: Survey, cursor: Square) {
+pub fn draw(edit frame: Frame, survey: Survey, cursor: Square, shows_sound: Bool) {
   extent = survey.plaza.extent
   room = frame.columns / columns_per_square
   left = first_shown(cursor.column, room, extent.columns)
@@ -72,7 +97,7 @@ pub fn draw(edit frame: Frame, survey: Survey, cursor: Square) {
   for row in top..min(top + frame.rows, extent.rows) {
     for column in left..min(left + room, extent.columns) {
       square = Square { column, row }
-      run = tile(survey, square)
+      run = if shows_sound { sound_tile(survey, square) } else { tile(survey, square) }
       style = if square == cursor { Style { reverse: true, bold: true } } else { run.style }
       frame.put((column - left) * columns_per_square, row - top, run.text, style)
     }

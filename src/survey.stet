@@ -57,6 +57,16 @@ pub fn Survey.is_disturbed(self, window: Size) -> Bool {
   @finding is :setting(setting) and setting.complaints.any(complaint => complaint.window == window)
 }
 
+// The level of all the music together at this point, if there's a setting with any music in it.
+pub fn Survey.music_level(self, point: Point) -> Int? {
+  setting = try @setting()
+  if setting.dials.is_empty() {
+    none
+  } else {
+    level_of(music_at(spot_at(@plaza, point), setting.dials))
+  }
+}
+
 // Dancers are taken to stand at every meter of their area, including its edges and corners.
 fn dancing_points(area: Area) -> List<Point> {
   (first, last) = area.corners()

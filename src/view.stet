@@ -3,6 +3,7 @@ import extra/term_ui as ui
 import extra/tui { Style }
 import ./app { App }
 import ./map
+import ./help
 import ./keys
 import ./plaza { Item, letter }
 import ./results
@@ -15,7 +16,9 @@ pub fn show(edit app: App, save_warning: Str = "") {
     ui.panel(
       "Plaza, {width} × {depth} m",
       width: :weighted(23),
-      () => ui.canvas((edit frame) => map.draw(edit frame, app.survey, app.cursor)),
+      () => ui.canvas(
+        (edit frame) => map.draw(edit frame, app.survey, app.cursor, app.shows_sound)
+      ),
     )
     ui.panel(
       "Quietest setting",
@@ -31,6 +34,7 @@ pub fn show(edit app: App, save_warning: Str = "") {
   status_line(app)
   ui.key_help()
   keys.handle(edit app)
+  if app.shows_help { help.dialog(edit app.shows_help) }
   if app.hand is :naming(item) { name_dialog(edit app, item) }
 }
 

@@ -196,7 +196,7 @@ test "an edge stops at a window, and at the largest map" {
 }
 
 // Each of these is one key. The arrows are there twice, since most changes need a few.
-const all_keys = "↑↓←→↑↓←→  \t\t\r\x1bgwsxnrR+-<>uU"
+const all_keys = "↑↓←→↑↓←→  \t\t\r\x1bgwsxnrR+-<>uUv"
 
 test "no keys leave a faulty drawing or an old verdict, and all can be undone" (
   choices: List<u8>,
@@ -218,4 +218,22 @@ test "no keys leave a faulty drawing or an old verdict, and all can be undone" (
 
 test "q doesn't drop what's in hand" {
   expect screen_after(example.plaza(), "\t →q").contains("First put it down")
+}
+
+test "letters move the cursor too, and Shift takes long strides" {
+  expect app_after(Plaza {}, "hhkjjl\x1b[1;2C").cursor == at(15, 10)
+}
+
+test "v shows how loud the music is on open ground" {
+  // Window 1 gets 56.2 dB, and the square to its east is at a wider angle to speaker A.
+  expect screen_after(solved_example(), "v").contains("#156")
+  expect screen_after(solved_example(), "vv").contains("#1· ")
+  expect screen_after(example.plaza(), "v").contains("Sound levels will show once")
+}
+
+test "the help fits a small terminal, and keys don't reach the map behind it" {
+  screen = screen_after(Plaza {}, "?")
+  expect screen.contains("Shift") and screen.contains("escape close")
+  expect app_after(Plaza {}, "?w\x1b").plaza == Plaza {}
+  expect not screen_after(Plaza {}, "??").contains("Shift")
 }
