@@ -39,8 +39,8 @@ pub fn handle(edit app: App) {
   }
 
   number = number_name(app.selected())
-  if ui.is_pressed(:char('+'), help: number) or ui.is_pressed(:char('=')) { app.adjust(1) }
-  if ui.is_pressed(:char('-')) { app.adjust(-1) }
+  if ui.is_pressed(:char('+'), help: "more {number}") or ui.is_pressed(:char('=')) { app.adjust(1) }
+  if ui.is_pressed(:char('-'), help: "less") { app.adjust(-1) }
 }
 
 fn number_name(item: Item?) -> Str {

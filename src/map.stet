@@ -51,15 +51,15 @@ pub fn tile(survey: Survey, square: Square) -> Run {
   }
 }
 
-// From blue at 45 dB or less, through green and yellow, to red at over 70 dB.
+// Dark backgrounds, from blue at 45 dB or less, through green and brown, to red at over 70 dB.
 table heat_color(decibels: Int) -> u8 {
-  ..=45   => 25
-  46..=50 => 31
-  51..=55 => 71
-  56..=60 => 142
-  61..=65 => 178
-  66..=70 => 202
-  else    => 196
+  ..=45   => 17
+  46..=50 => 23
+  51..=55 => 22
+  56..=60 => 58
+  61..=65 => 94
+  66..=70 => 130
+  else    => 124
 }
 
 // Open ground shows the music's level in whole decibels, rounded up as a window's would be.
@@ -68,10 +68,18 @@ fn sound_tile(survey: Survey, square: Square) -> Run {
 
   level = survey.music_level(square.center()) else return tile(survey, square)
   decibels = level.ceil_div(tenths_per_decibel)
+  figure: Text = if decibels < 0 {
+    "--"
+  } else if decibels > 99 {
+    "++"
+  } else {
+    "{decibels}".pad_start(2)
+  }
+
   Run {
-    text: if decibels < 0 { "--" } else if decibels > 99 { "++" } else { decibels.zero_pad(2) },
-    // The digits run together, so every other column is dimmer.
-    style: Style { color: :numbered(heat_color(decibels)), dim: square.column % 2 == 1 },
+    // Figures in every square would run together.
+    text: if square.column % 2 == 0 { figure } else { "  " },
+    style: Style { color: :numbered(252), background: :numbered(heat_color(decibels)) },
   }
 }
 

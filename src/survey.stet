@@ -33,8 +33,8 @@ pub fn Survey.of(take plaza: Plaza) -> Survey {
   finding: Finding = match verdict.decide(puzzle) {
     :accepted(dials) => :setting(measure(plaza, puzzle, dials, []))
     :too_loud(dials, windows) => :setting(measure(plaza, puzzle, dials, windows))
-    :drowned_out(found) =>
-      :clashes(found.map(groups => Clash { groups, shortfall: clashes.shortfall(puzzle, groups) }))
+    :drowned_out(found) => :clashes(found.sorted()
+      .map(groups => Clash { groups, shortfall: clashes.shortfall(puzzle, groups) }))
   }
 
   Survey { plaza, finding }

@@ -32,7 +32,9 @@ pub fn show(edit app: App, save_warning: Str = "") {
   }
 
   status_line(app)
-  ui.key_help()
+
+  // The keys depend on what's under the cursor, and the map shouldn't jump when they change.
+  ui.column(height: :fixed(2), () => ui.key_help())
   keys.handle(edit app)
   if app.shows_help { help.dialog(edit app.shows_help) }
   if app.hand is :naming(item) { name_dialog(edit app, item) }

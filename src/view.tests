@@ -225,8 +225,8 @@ test "letters move the cursor too, and Shift takes long strides" {
 }
 
 test "v shows how loud the music is on open ground" {
-  // Window 1 gets 56.2 dB, and the square to its east is at a wider angle to speaker A.
-  expect screen_after(solved_example(), "v").contains("#156")
+  // Window 1 gets 56.2 dB, and the ground to its east is at a wider angle to speaker A.
+  expect screen_after(solved_example(), "v").contains("55  56  #1  56  54  53  54")
   expect screen_after(solved_example(), "vv").contains("#1· ")
   expect screen_after(example.plaza(), "v").contains("Sound levels will show once")
 }
@@ -236,4 +236,10 @@ test "the help fits a small terminal, and keys don't reach the map behind it" {
   expect screen.contains("Shift") and screen.contains("escape close")
   expect app_after(Plaza {}, "?w\x1b").plaza == Plaza {}
   expect not screen_after(Plaza {}, "??").contains("Shift")
+}
+
+test "the results scroll to the last of many windows" {
+  row_of_windows = "←".repeat(11) + "w→".repeat(21) + "↓↓g →\x1b"
+  expect not screen_after(Plaza {}, row_of_windows).contains("#21")
+  expect screen_after(Plaza {}, row_of_windows + "\x1b[6~").contains("#21")
 }
