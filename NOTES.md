@@ -18,3 +18,24 @@
 5. The volumes on the screen and on the sheet are for the plaza as it's drawn now, and only an
    accepted plan is printed.
 6. My drawing isn't lost, and a file that the program can't read is left alone.
+
+## Other rules that a user would notice
+- A map is at most 200 m on a side, and has at most 26 groups, one for each letter.
+- Letters and window numbers go by order, so removing one moves the later ones up. Names stay.
+- Nothing may share a square, except that a speaker may stand in any area. A thing can be carried
+  across another, but not put down there.
+- An area takes its speaker along when it's moved, and removing either removes both.
+- What's in hand is in the verdict at once, but isn't saved until it's put down. Until then `p` and
+  `q` are refused, and Ctrl-C drops that one move.
+- A song that's exactly on its margin, or a window that's exactly on its limit, passes. Leads are
+  shown rounded down and window levels rounded up, so a figure never looks better than its verdict.
+- Street noise counts against the dancers, but not toward a window's limit.
+- Windows aren't judged while groups clash, since there are no dials to judge them by.
+- The clashes that are listed have no group in common, so mending one can bring out another.
+- "2.3 dB short" is how much lower the margins of all those groups would have to be for them to hear.
+- A window's conflict names the fewest groups whose music is over its limit by itself.
+- A plaza with no groups isn't printed. `p` replaces the last sheet, but never the plaza's own file.
+- If another run or an editor has changed the file, it isn't overwritten, and the screen says so. A
+  plaza that's still unsaved at the end is printed on standard output, as the file would have had it.
+- The exit code is 1 for a file that can't be read or saved, or if `--print` has nothing to print,
+  2 for a wrong option, and 130 after Ctrl-C.

@@ -2,6 +2,7 @@
 //
 // Keep this to starting, a key or two and quitting. Test whole screens with a ui.Session.
 import exec
+import io
 import net
 import settings
 import tasks
@@ -28,12 +29,22 @@ fn main() {
   :started(child) = exec.start("{program} plaza.json", options) else panic("it didn't start")
   terminal = Exec.stream(child, :input) else panic("it has no terminal")
   var screen = tui.Pane.new(80, 24, 0)
-  wait_for(terminal, edit screen, "23 m east")
-  terminal.add("\x1b[C".bytes)
-  wait_for(terminal, edit screen, "25 m east")
+  wait_for(terminal, edit screen, "To draw a group")
+
+  // A group with its speaker to the west, and a window in front of it.
+  terminal.add("gllj hR lllllw".bytes)
+  wait_for(terminal, edit screen, "No setting works")
+
+  // The window is carried to behind the speaker.
+  terminal.add(" hhhhhhhhh ".bytes)
+  wait_for(terminal, edit screen, "This plan works")
+  terminal.add("p".bytes)
+  wait_for(terminal, edit screen, "ready to print")
   terminal.add("q".bytes)
 
   // Read to the end, since it can't end while the terminal's buffer is full.
   while tasks.limit_waits(10s, () => terminal.next()) is not none {}
   if not exec.wait_for_end(child) is :exited(0) { panic("it didn't end cleanly") }
+  if not io.read_text("arrangement.txt").contains("A→a") { panic("the sheet isn't the new plan") }
+  if not io.read_text("plaza.json").contains(`"column": 6`) { panic("the last move wasn't saved") }
 }
