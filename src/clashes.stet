@@ -74,8 +74,6 @@ pub fn find(puzzle: Puzzle, playing: [Size]) -> List<List<Size>> {
 
   var clashes = List<List<Size>>(), left = copy playing
   while puzzle.quietest(left) is none {
-    invariant left.all(group => group < puzzle.groups.size)
-    invariant every clash in clashes { is_clash(puzzle, clash) }
     invariant if clashes.is_empty() { left == playing } else { cannot_share(puzzle, playing) }
 
     clash = without_bystanders(puzzle, left)

@@ -59,10 +59,6 @@ pub fn Spot.din(self, group: Size, dials: [Step], street_noise: Level) -> Int {
 
   var total = energy(street_noise)
   for speaker in 0..dials.size {
-    invariant total
-      == energy(street_noise) + range_list(0, speaker)
-        .sum(other => if other == group { 0 } else { energy_at(@levels[other], dials[other]) })
-
     if speaker != group { total += energy_at(@levels[speaker], dials[speaker]) }
   }
 

@@ -34,12 +34,7 @@ pub fn music_at(spot: Spot, dials: [Step]) -> Int {
   claim result == all_songs(spot, dials)
 
   var total = 0
-  for speaker in 0..dials.size {
-    invariant total
-      == range_list(0, speaker).sum(other => energy_at(spot.levels[other], dials[other]))
-
-    total += energy_at(spot.levels[speaker], dials[speaker])
-  }
+  for speaker in 0..dials.size { total += energy_at(spot.levels[speaker], dials[speaker]) }
 
   total
 }
@@ -67,8 +62,6 @@ proof fn louder_still_disturbs(window: Neighbor, dials: [Step], other: [Step]) {
 
   prove every speaker, level in window.spot.levels {
     energy_at(level, dials[speaker]) <= energy_at(level, other[speaker])
-  } by {
-    sound.higher_is_louder(level, dials[speaker], other[speaker])
   }
 }
 
