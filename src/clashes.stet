@@ -1,5 +1,5 @@
 // Names the groups that can't all hear their songs, whatever their dials are.
-import ./dials { Dancers, Puzzle, Spot, all_hear }
+import ./dials { Dancers, Puzzle, Spot, all_hear, hears }
 import ./sound { Step }
 
 // No dials let all these groups hear, even if every other speaker is off.
@@ -19,6 +19,30 @@ pub spec fn is_clash(puzzle: Puzzle, groups: [Size]) -> Bool {
     and every group in groups { is_needed(puzzle, groups, group) }
 }
 
+pub spec fn is_named(clashes: [List<Size>], group: Size) -> Bool {
+  any clash in clashes { clash.has(group) }
+}
+
+// No group is in two of these clashes.
+pub spec fn are_apart(clashes: [List<Size>]) -> Bool {
+  every first, one in clashes {
+    every second, other in clashes {
+      first == second or every group in one { not other.has(group) }
+    }
+  }
+}
+
+// At these dials, each of the groups hears unless it's in a clash.
+pub spec fn others_hear(
+  puzzle: Puzzle,
+  playing: [Size],
+  clashes: [List<Size>],
+  dials: [Step],
+) -> Bool {
+  dials.size == puzzle.groups.size
+    and every group in playing { is_named(clashes, group) or hears(puzzle, group, dials) }
+}
+
 proof fn fewer_is_easier(puzzle: Puzzle, fewer: [Size], more: [Size]) {
   require every group in more { group < puzzle.groups.size }
   require every group in fewer { more.has(group) }
@@ -35,7 +59,9 @@ fn without_bystanders(puzzle: Puzzle, playing: [Size]) -> List<Size> {
   require playing.all(group => group < puzzle.groups.size)
   proved require cannot_share(puzzle, playing)
 
+  claim terminates
   claim is_clash(puzzle, result)
+  claim not result.is_empty() and every group in result { playing.has(group) }
 
   var suspects = copy playing
   for at, group in playing {
@@ -61,6 +87,10 @@ fn without_bystanders(puzzle: Puzzle, playing: [Size]) -> List<Size> {
     }
   }
 
+  prove if suspects.is_empty() {
+    all_hear(puzzle, suspects, List.filled(puzzle.groups.size, 0))
+  }
+
   suspects
 }
 
@@ -69,18 +99,30 @@ fn without_bystanders(puzzle: Puzzle, playing: [Size]) -> List<Size> {
 pub fn find(puzzle: Puzzle, playing: [Size]) -> List<List<Size>> {
   require playing.all(group => group < puzzle.groups.size)
 
+  claim terminates
   claim result.is_empty() == not cannot_share(puzzle, playing)
-  claim every clash in result { is_clash(puzzle, clash) }
+  claim every clash in result { is_clash(puzzle, clash) and not clash.is_empty() }
+  claim are_apart(result)
+  claim any dials: List<Step> { others_hear(puzzle, playing, result, dials) }
 
   var clashes = List<List<Size>>(), left = copy playing
   while puzzle.quietest(left) is none {
+    decreases left.size
     invariant if clashes.is_empty() { left == playing } else { cannot_share(puzzle, playing) }
+    invariant every group in playing { is_named(clashes, group) or left.has(group) }
+    invariant every clash in clashes {
+      every group in clash { not left.has(group) }
+    }
+
+    invariant are_apart(clashes)
 
     clash = without_bystanders(puzzle, left)
+    prove left.find(clash[0]) is some(at) and clash.has(left[at])
     left = left.filter(group => not clash.has(group))
     clashes.push(clash)
   }
 
+  prove puzzle.quietest(left) is some(dials) and others_hear(puzzle, playing, clashes, dials)
   clashes
 }
 

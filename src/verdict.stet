@@ -1,5 +1,5 @@
 // Accepts a plan with its quietest dials, or says who is in conflict.
-import ./clashes { is_clash }
+import ./clashes { are_apart, is_clash, is_named }
 import ./dials { Neighbor, Puzzle, Spot, all_hear, hears, is_no_louder }
 import ./sound { Step, energy, energy_at }
 
@@ -20,6 +20,11 @@ spec fn is_disturbed(window: Neighbor, dials: [Step]) -> Bool {
 
 spec fn everyone_hears(puzzle: Puzzle, dials: [Step]) -> Bool {
   dials.size == puzzle.groups.size and every group in 0..dials.size { hears(puzzle, group, dials) }
+}
+
+spec fn the_rest_hear(puzzle: Puzzle, found: [List<Size>], dials: [Step]) -> Bool {
+  dials.size == puzzle.groups.size
+    and every group in 0..dials.size { is_named(found, group) or hears(puzzle, group, dials) }
 }
 
 spec fn works(puzzle: Puzzle, dials: [Step]) -> Bool {
@@ -66,6 +71,8 @@ proof fn louder_still_disturbs(window: Neighbor, dials: [Step], other: [Step]) {
 }
 
 pub fn decide(puzzle: Puzzle) -> Verdict {
+  claim terminates
+
   // **Margins and limits.** An accepted plan meets every margin and every limit.
   claim if result is :accepted(dials) { works(puzzle, dials) }
 
@@ -114,7 +121,13 @@ pub fn decide(puzzle: Puzzle) -> Verdict {
 
   // **No group is blamed for nothing.**
   claim if result is :drowned_out(found) {
-    not found.is_empty() and every groups in found { is_clash(puzzle, groups) }
+    not found.is_empty()
+      and every groups in found { is_clash(puzzle, groups) and not groups.is_empty() }
+  }
+
+  // **No clash is hidden.** No group is in two clashes, and those that are in none can all hear.
+  claim if result is :drowned_out(found) {
+    are_apart(found) and any dials: List<Step> { the_rest_hear(puzzle, found, dials) }
   }
 
   everyone = puzzle.everyone()
