@@ -103,6 +103,11 @@ fn puzzle_for(plaza: Plaza) -> Puzzle {
 }
 
 fn measure(plaza: Plaza, puzzle: Puzzle, steps: [Step], disturbed: [Size]) -> Setting {
+  proved require steps.size == puzzle.groups.size
+  proved require every window in disturbed {
+    window < puzzle.windows.size and verdict.is_disturbed(puzzle.windows[window], steps)
+  }
+
   Setting {
     dials: steps,
     worst_spots: puzzle.everyone().map(group => worst_spot(plaza, puzzle, group, steps)),

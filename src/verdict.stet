@@ -10,11 +10,11 @@ pub type Verdict =
   // Sets of groups that can't hear at any dials, whatever the windows would put up with.
   | drowned_out(List<List<Size>>)
 
-spec fn all_songs(spot: Spot, dials: [Step]) -> Int {
+pub spec fn all_songs(spot: Spot, dials: [Step]) -> Int {
   range_list(0, dials.size).sum(speaker => energy_at(spot.levels[speaker], dials[speaker]))
 }
 
-spec fn is_disturbed(window: Neighbor, dials: [Step]) -> Bool {
+pub spec fn is_disturbed(window: Neighbor, dials: [Step]) -> Bool {
   all_songs(window.spot, dials) > energy(window.limit)
 }
 
@@ -154,13 +154,83 @@ pub fn decide(puzzle: Puzzle) -> Verdict {
   if windows.is_empty() { :accepted(dials) } else { :too_loud(dials, windows) }
 }
 
+// One group's music at a spot.
+pub spec fn song_at(spot: Spot, dials: [Step], group: Size) -> Int {
+  if group < dials.size == spot.levels.size {
+    energy_at(spot.levels[group], dials[group])
+  } else {
+    0
+  }
+}
+
+// These are different groups, and their music alone is over the window's limit.
+pub spec fn are_enough(window: Neighbor, dials: [Step], groups: [Size]) -> Bool {
+  (every group in groups { group < dials.size })
+    and groups.all_distinct(group => group)
+    and groups.sum(group => song_at(window.spot, dials, group)) > energy(window.limit)
+}
+
+pub spec fn are_fewest(window: Neighbor, dials: [Step], groups: [Size]) -> Bool {
+  are_enough(window, dials, groups) and every other: List<Size> {
+    if are_enough(window, dials, other) { groups.size <= other.size }
+  }
+}
+
+spec fn is_ranked(spot: Spot, dials: [Step], groups: [Size]) -> Bool {
+  every later in 0..groups.size {
+    every earlier in 0..later {
+      song_at(spot, dials, groups[earlier]) >= song_at(spot, dials, groups[later])
+    }
+  }
+}
+
+// No choice of up to `count` groups is louder than the first `count` in a ranking.
+proof fn first_are_loudest(spot: Spot, dials: [Step], ranked: [Size], chosen: [Size], count: Int) {
+  require chosen.size <= count <= ranked.size and chosen.all_distinct(group => group)
+  require every group in chosen { ranked.has(group) }
+  require is_ranked(spot, dials, ranked)
+
+  claim chosen.sum(group => song_at(spot, dials, group))
+    <= ranked[..count].sum(group => song_at(spot, dials, group))
+
+  decreases count
+
+  if not chosen.is_empty() {
+    // The loudest is matched with itself if it's chosen, and otherwise with any that is.
+    matched = chosen.find(ranked[0]) else 0
+    first_are_loudest(spot, dials, ranked[1..], chosen.without(matched), count - 1)
+    sum_without(chosen, matched, group => song_at(spot, dials, group))
+  }
+}
+
 // The fewest groups whose music is over this window's limit by itself, the loudest first.
 pub fn loudest_groups(window: Neighbor, dials: [Step]) -> List<Size> {
+  require window.spot.levels.size == dials.size
+  proved require is_disturbed(window, dials)
+
+  claim never panics
+  claim are_fewest(window, dials, result)
+
   energies = List.filled_by(dials.size, group => energy_at(window.spot.levels[group], dials[group]))
-  by_loudness =
-    List.filled_by(dials.size, group => Size(group)).sorted_by(group => -energies[group])
+  everyone = List.filled_by(dials.size, group => Size(group))
+  prove every group in 0..dials.size { everyone[group] == group and everyone.has(group) }
+  by_loudness = everyone.sorted_by(group => -energies[group])
+  prove every group in 0..dials.size { by_loudness.has(group) }
+  prove is_ranked(window.spot, dials, by_loudness)
+
   var total = 0
   for count, group in by_loudness {
+    invariant total == by_loudness[..count].sum(each => song_at(window.spot, dials, each))
+    invariant total <= energy(window.limit)
+
+    prove every other: List<Size> {
+      if are_enough(window, dials, other) { count < other.size }
+    } by {
+      if other.size <= count {
+        first_are_loudest(window.spot, dials, by_loudness, other, count)
+      }
+    }
+
     total += energies[group]
     if total > energy(window.limit) { return copy by_loudness[..count + 1] }
   }

@@ -17,6 +17,14 @@ test "a faint speaker isn't blamed for a window" {
   expect loudest_groups(two_groups_and([(55, [60, 85])]).windows[0], [8, 8]) == [1]
 }
 
+test "of equally loud speakers, only as many are blamed as it takes" {
+  window = puzzle_of([[80, 0, 0], [0, 80, 0], [0, 0, 80]], [(55, [77, 77, 77])]).windows[0]
+  expect loudest_groups(window, [8, 8, 8]) == [0, 1]
+
+  // The last is exactly on the limit, which isn't over it.
+  expect loudest_groups(window, [1, 0, 9]) == [2, 0]
+}
+
 test "a window may be exactly at its limit" {
   expect decide(puzzle_of([[80]], [(55, [79])])) == :accepted([8])
   expect decide(puzzle_of([[80]], [(55, [80])])) == :too_loud([8], [0])
