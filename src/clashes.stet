@@ -1,6 +1,8 @@
 // Names the groups that can't all hear their songs, whatever their dials are.
-import ./dials { Dancers, Puzzle, Spot, all_hear, hears }
-import ./sound { Step }
+import ./dials { Dancers, Puzzle, Spot, all_hear, hears, other_songs }
+import ./sound { Step, energy, energy_at }
+
+part proofs/clashes
 
 // No dials let all these groups hear, even if every other speaker is off.
 pub spec fn cannot_share(puzzle: Puzzle, groups: [Size]) -> Bool {
@@ -12,9 +14,14 @@ spec fn is_needed(puzzle: Puzzle, groups: [Size], group: Size) -> Bool {
   not cannot_share(puzzle, groups.filter(other => other != group))
 }
 
+// Each of these is one of `count` groups, and none is listed twice.
+pub spec fn are_groups(groups: [Size], count: Int) -> Bool {
+  (every group in groups { group < count }) and groups.all_distinct(group => group)
+}
+
 // These groups can't share the plaza, and none of them is a bystander.
 pub spec fn is_clash(puzzle: Puzzle, groups: [Size]) -> Bool {
-  (every group in groups { group < puzzle.groups.size })
+  are_groups(groups, puzzle.groups.size)
     and cannot_share(puzzle, groups)
     and every group in groups { is_needed(puzzle, groups, group) }
 }
@@ -57,7 +64,7 @@ proof fn fewer_is_easier(puzzle: Puzzle, fewer: [Size], more: [Size]) {
 // Leaves out each group in turn, unless the rest could then hear.
 fn without_bystanders(puzzle: Puzzle, playing: [Size]) -> List<Size> {
   require playing.all(group => group < puzzle.groups.size)
-  proved require cannot_share(puzzle, playing)
+  proved require are_groups(playing, puzzle.groups.size) and cannot_share(puzzle, playing)
 
   claim terminates
   claim is_clash(puzzle, result)
@@ -65,7 +72,7 @@ fn without_bystanders(puzzle: Puzzle, playing: [Size]) -> List<Size> {
 
   var suspects = copy playing
   for at, group in playing {
-    invariant cannot_share(puzzle, suspects)
+    invariant are_groups(suspects, puzzle.groups.size) and cannot_share(puzzle, suspects)
     invariant every suspect in suspects { playing.has(suspect) }
     invariant every suspect in suspects {
       if playing[..at].has(suspect) { is_needed(puzzle, suspects, suspect) }
@@ -98,6 +105,7 @@ fn without_bystanders(puzzle: Puzzle, playing: [Size]) -> List<Size> {
 // quarrel at one end of the plaza doesn't hide another at the far end.
 pub fn find(puzzle: Puzzle, playing: [Size]) -> List<List<Size>> {
   require playing.all(group => group < puzzle.groups.size)
+  proved require are_groups(playing, puzzle.groups.size)
 
   claim terminates
   claim result.is_empty() == not cannot_share(puzzle, playing)
@@ -108,6 +116,7 @@ pub fn find(puzzle: Puzzle, playing: [Size]) -> List<List<Size>> {
   var clashes = List<List<Size>>(), left = copy playing
   while puzzle.quietest(left) is none {
     decreases left.size
+    invariant are_groups(left, puzzle.groups.size)
     invariant if clashes.is_empty() { left == playing } else { cannot_share(puzzle, playing) }
     invariant every group in playing { is_named(clashes, group) or left.has(group) }
     invariant every clash in clashes {
@@ -129,13 +138,51 @@ pub fn find(puzzle: Puzzle, playing: [Size]) -> List<List<Size>> {
 // The most that `shortfall` looks for, in tenths of a decibel.
 pub const max_shortfall = 300
 
+// How much a margin is lowered by.
+pub type Relief = Int where 0 <= it <= max_shortfall
+
+// These are groups of the puzzle, and their margins haven't been lowered below 0 already.
+pub spec fn can_be_eased(puzzle: Puzzle, groups: [Size]) -> Bool {
+  are_groups(groups, puzzle.groups.size) and every dancers in puzzle.groups { dancers.margin >= 0 }
+}
+
+// At these dials, all these groups would hear if their margins were lower by `relief`.
+pub spec fn would_hear(puzzle: Puzzle, groups: [Size], relief: Relief, dials: [Step]) -> Bool {
+  dials.size == puzzle.groups.size and every group in groups {
+    every spot in puzzle.groups[group].spots {
+      energy_at(spot.levels[group] - puzzle.groups[group].margin + relief, dials[group])
+        >= energy(puzzle.street_noise) + other_songs(spot, group, dials)
+    }
+  }
+}
+
+pub spec fn would_share(puzzle: Puzzle, groups: [Size], relief: Relief) -> Bool {
+  any dials: List<Step> { would_hear(puzzle, groups, relief, dials) }
+}
+
+// A relief is enough for these groups just when it's at least `gap`. If that's none, none is.
+pub spec fn is_shortfall(puzzle: Puzzle, groups: [Size], gap: Int?) -> Bool {
+  (if gap is some(tenths) { 0 < tenths <= max_shortfall }) and every relief: Relief {
+    would_share(puzzle, groups, relief) == (gap is some(least) and least <= relief)
+  }
+}
+
 // How much lower all these groups' margins would have to be for them to hear, or none if
 // `max_shortfall` wouldn't do. It tells the organizer whether a move is getting her closer.
 pub fn shortfall(puzzle: Puzzle, clash: [Size]) -> Int? {
+  proved require can_be_eased(puzzle, clash) and cannot_share(puzzle, clash)
+
+  claim terminates
+  claim is_shortfall(puzzle, clash, result)
+
+  proof relief_only_helps(puzzle, clash)
   if not could_share(puzzle, clash, max_shortfall) { return none }
 
   var too_little = 0, enough = max_shortfall
   while enough - too_little > 1 {
+    invariant 0 <= too_little < enough <= max_shortfall
+    invariant not would_share(puzzle, clash, too_little) and would_share(puzzle, clash, enough)
+
     middle = (too_little + enough) / 2
     if could_share(puzzle, clash, middle) { enough = middle } else { too_little = middle }
   }
@@ -144,7 +191,12 @@ pub fn shortfall(puzzle: Puzzle, clash: [Size]) -> Int? {
 }
 
 // Whether these groups could hear, alone on the plaza, with margins that are lower by `relief`.
-fn could_share(puzzle: Puzzle, clash: [Size], relief: Int) -> Bool {
+fn could_share(puzzle: Puzzle, clash: [Size], relief: Relief) -> Bool {
+  proved require can_be_eased(puzzle, clash)
+
+  claim terminates
+  claim result == would_share(puzzle, clash, relief)
+
   groups = clash.map(group => Dancers {
     margin: puzzle.groups[group].margin - relief,
     spots: puzzle.groups[group].spots.map(spot => Spot {
@@ -153,5 +205,7 @@ fn could_share(puzzle: Puzzle, clash: [Size], relief: Int) -> Bool {
   })
 
   eased = Puzzle { street_noise: puzzle.street_noise, groups, windows: [] }
-  eased.quietest(eased.everyone()) is not none
+  everyone = eased.everyone()
+  proof eased_is_the_same(eased, everyone, puzzle, clash, relief)
+  eased.quietest(everyone) is not none
 }

@@ -24,6 +24,10 @@ test "the shortfall is what the margins would have to give up" {
   expect shortfall(puzzle_of([[90, 86], [86, 90]]), [0, 1]) == 21
 }
 
+test "a bystander has no part in the shortfall" {
+  expect shortfall(puzzle_of([[90, 90, 86], [30, 90, 30], [86, 90, 90]]), [0, 2]) == 21
+}
+
 fn model_can_share(puzzle: Puzzle, groups: [Size]) -> Bool {
   every_setting(puzzle.groups.size)
     .any(dials => groups.all(group => model_hears(puzzle, group, dials)))

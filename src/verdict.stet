@@ -1,5 +1,5 @@
 // Accepts a plan with its quietest dials, or says who is in conflict.
-import ./clashes { are_apart, is_clash, is_named }
+import ./clashes { are_apart, are_groups, is_clash, is_named }
 import ./dials { Neighbor, Puzzle, Spot, all_hear, hears, is_no_louder }
 import ./sound { Step, energy, energy_at }
 
@@ -165,8 +165,7 @@ pub spec fn song_at(spot: Spot, dials: [Step], group: Size) -> Int {
 
 // These are different groups, and their music alone is over the window's limit.
 pub spec fn are_enough(window: Neighbor, dials: [Step], groups: [Size]) -> Bool {
-  (every group in groups { group < dials.size })
-    and groups.all_distinct(group => group)
+  are_groups(groups, dials.size)
     and groups.sum(group => song_at(window.spot, dials, group)) > energy(window.limit)
 }
 
