@@ -3,6 +3,7 @@ import ./clashes
 import ./dials { Dancers, Neighbor, Puzzle, Spot }
 import ./grid { Area, Point }
 import ./plaza { Plaza }
+import ./rules { full_level, is_danced_on, middle }
 import ./sound { Step, level_at, level_of, tenths_per_decibel }
 import ./verdict { music_at }
 
@@ -69,16 +70,57 @@ pub fn Survey.music_level(self, point: Point) -> Int? {
 
 // Dancers are taken to stand at every meter of their area, including its edges and corners.
 fn dancing_points(area: Area) -> List<Point> {
+  claim every point: Point { result.has(point) == is_danced_on(area, point) }
+
   (first, last) = area.corners()
   var points = List<Point>()
   for south in first.south..=last.south {
-    for east in first.east..=last.east { points.push(Point { east, south }) }
+    invariant every point: Point {
+      points.has(point) == (is_danced_on(area, point) and point.south < south)
+    }
+
+    for east in first.east..=last.east {
+      invariant every point: Point {
+        points.has(point)
+          == (is_danced_on(area, point)
+            and (point.south < south or (point.south == south and point.east < east)))
+      }
+
+      points.push(Point { east, south })
+    }
   }
 
   points
 }
 
+spec fn is_spot_at(spot: Spot, plaza: Plaza, point: Point) -> Bool {
+  spot.levels.size == plaza.groups.size and every index, group in plaza.groups {
+    spot.levels[index] == full_level(group.speaker, point)
+  }
+}
+
+// The puzzle has every spot, margin, window and limit that's drawn, and no others.
+spec fn is_puzzle_of(puzzle: Puzzle, plaza: Plaza) -> Bool {
+  puzzle.street_noise == 10 * plaza.street_noise
+    and puzzle.groups.size == plaza.groups.size
+    and (every index, group in plaza.groups {
+      puzzle.groups[index].margin == 10 * group.margin
+        and are_spots_at(puzzle.groups[index].spots, plaza, dancing_points(group.area))
+    })
+    and puzzle.windows.size == plaza.windows.size
+    and every index, window in plaza.windows {
+      puzzle.windows[index].limit == 10 * window.limit
+        and is_spot_at(puzzle.windows[index].spot, plaza, middle(window.square))
+    }
+}
+
+spec fn are_spots_at(spots: [Spot], plaza: Plaza, points: [Point]) -> Bool {
+  spots.size == points.size and every at, point in points { is_spot_at(spots[at], plaza, point) }
+}
+
 fn spot_at(plaza: Plaza, point: Point) -> Spot {
+  claim is_spot_at(result, plaza, point)
+
   Spot {
     levels: plaza.groups.map(group => {
       speaker = group.speaker
@@ -89,6 +131,8 @@ fn spot_at(plaza: Plaza, point: Point) -> Spot {
 }
 
 fn puzzle_for(plaza: Plaza) -> Puzzle {
+  claim is_puzzle_of(result, plaza)
+
   Puzzle {
     street_noise: plaza.street_noise * tenths_per_decibel,
     groups: plaza.groups.map(group => Dancers {
