@@ -1,11 +1,13 @@
 // Measures a plaza, finds its verdict, and keeps the figures that explain it.
 import ./clashes
-import ./dials { Dancers, Neighbor, Puzzle, Spot }
+import ./dials { Dancers, Neighbor, Puzzle, Spot, hears, other_songs }
 import ./grid { Area, Point }
 import ./plaza { Plaza }
-import ./rules { full_level, is_danced_on, middle }
-import ./sound { Step, level_at, level_of, tenths_per_decibel }
-import ./verdict { music_at }
+import ./rules { full_level, has_no_plan, is_danced_on, is_quietest_plan, middle }
+import ./sound { Step, energy, energy_at, level_at, level_of, tenths_per_decibel }
+import ./verdict { all_songs, is_disturbed, music_at, works }
+
+part proofs/survey
 
 // Where a group's song is least far above the rest, and by how many tenths of a decibel.
 pub data WorstSpot { point: Point, lead: Int }
@@ -28,9 +30,18 @@ pub type Finding = setting(Setting) | clashes(List<Clash>)
 
 // Only `Survey.of` can make one and nothing can change it, so a finding is never out of date.
 pub type Survey { pub readonly plaza: Plaza, pub readonly finding: Finding }
+  // **The verdict is right for the drawing.**
+  claim if @finding is :setting(setting) and setting.complaints.is_empty() {
+    is_quietest_plan(@plaza, setting.dials)
+  } else {
+    has_no_plan(@plaza)
+  }
 
 pub fn Survey.of(take plaza: Plaza) -> Survey {
+  claim result.plaza == plaza
+
   puzzle = puzzle_for(plaza)
+  proof same_plans(plaza, puzzle)
   finding: Finding = match verdict.decide(puzzle) {
     :accepted(dials) => :setting(measure(plaza, puzzle, dials, []))
     :too_loud(dials, windows) => :setting(measure(plaza, puzzle, dials, windows))
@@ -46,6 +57,12 @@ pub fn Survey.setting(self) -> read Setting? {
 }
 
 pub fn Survey.accepted(self) -> read Setting? {
+  claim if result is some(setting) {
+    is_quietest_plan(@plaza, setting.dials) and @finding == :setting(setting)
+  } else {
+    has_no_plan(@plaza)
+  }
+
   setting = try @setting()
   if setting.complaints.is_empty() { setting } else { none }
 }
@@ -149,7 +166,7 @@ fn puzzle_for(plaza: Plaza) -> Puzzle {
 fn measure(plaza: Plaza, puzzle: Puzzle, steps: [Step], disturbed: [Size]) -> Setting {
   proved require steps.size == puzzle.groups.size
   proved require every window in disturbed {
-    window < puzzle.windows.size and verdict.is_disturbed(puzzle.windows[window], steps)
+    window < puzzle.windows.size and is_disturbed(puzzle.windows[window], steps)
   }
 
   Setting {

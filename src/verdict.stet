@@ -18,16 +18,16 @@ pub spec fn is_disturbed(window: Neighbor, dials: [Step]) -> Bool {
   all_songs(window.spot, dials) > energy(window.limit)
 }
 
-spec fn everyone_hears(puzzle: Puzzle, dials: [Step]) -> Bool {
+pub spec fn everyone_hears(puzzle: Puzzle, dials: [Step]) -> Bool {
   dials.size == puzzle.groups.size and every group in 0..dials.size { hears(puzzle, group, dials) }
 }
 
-spec fn the_rest_hear(puzzle: Puzzle, found: [List<Size>], dials: [Step]) -> Bool {
+pub spec fn the_rest_hear(puzzle: Puzzle, found: [List<Size>], dials: [Step]) -> Bool {
   dials.size == puzzle.groups.size
     and every group in 0..dials.size { is_named(found, group) or hears(puzzle, group, dials) }
 }
 
-spec fn works(puzzle: Puzzle, dials: [Step]) -> Bool {
+pub spec fn works(puzzle: Puzzle, dials: [Step]) -> Bool {
   everyone_hears(puzzle, dials)
     and every window in puzzle.windows { not is_disturbed(window, dials) }
 }
