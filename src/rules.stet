@@ -3,10 +3,11 @@
 //
 // Places and units are spelled out again, so that a slip in measuring can't be here too. All that
 // this shares with the code is sound.stet.
+import ./clashes { Relief, are_groups, is_named, max_shortfall }
 import ./dials { is_no_louder }
 import ./grid { Area, Heading, Point, Square }
 import ./plaza { Plaza, Speaker, Window }
-import ./sound { Step, energy, energy_at }
+import ./sound { Step, energy, energy_at, max_level }
 
 // A square is 2 m wide, and a speaker or a window is in the middle of its own.
 pub spec fn middle(square: Square) -> Point {
@@ -48,17 +49,27 @@ pub spec fn din(plaza: Plaza, dials: [Step], group: Int, point: Point) -> Int {
   energy(10 * plaza.street_noise) + music(plaza, dials, point) - song(plaza, dials, group, point)
 }
 
-pub spec fn hears_at(plaza: Plaza, dials: [Step], group: Int, point: Point) -> Bool {
-  dancers = plaza.groups[group]
-  energy_at(full_level(dancers.speaker, point) - 10 * dancers.margin, dials[group])
-    >= din(plaza, dials, group, point)
+// At this point, the group's song is at least `lead` tenths of a decibel above the din.
+pub spec fn leads_by(plaza: Plaza, dials: [Step], group: Int, point: Point, lead: Int) -> Bool {
+  lowered = full_level(plaza.groups[group].speaker, point) - lead
+  -max_level <= lowered <= max_level
+    and energy_at(lowered, dials[group]) >= din(plaza, dials, group, point)
+}
+
+pub spec fn leads_everywhere(plaza: Plaza, dials: [Step], group: Int, lead: Int) -> Bool {
+  every point: Point {
+    if is_danced_on(plaza.groups[group].area, point) { leads_by(plaza, dials, group, point, lead) }
+  }
 }
 
 // The group's song is its margin above the din, all over its area.
 pub spec fn group_hears(plaza: Plaza, dials: [Step], group: Int) -> Bool {
-  every point: Point {
-    if is_danced_on(plaza.groups[group].area, point) { hears_at(plaza, dials, group, point) }
-  }
+  leads_everywhere(plaza, dials, group, 10 * plaza.groups[group].margin)
+}
+
+pub spec fn everyone_hears(plaza: Plaza, dials: [Step]) -> Bool {
+  dials.size == plaza.groups.size
+    and every group in 0..dials.size { group_hears(plaza, dials, group) }
 }
 
 pub spec fn is_in_peace(plaza: Plaza, dials: [Step], window: Window) -> Bool {
@@ -66,8 +77,7 @@ pub spec fn is_in_peace(plaza: Plaza, dials: [Step], window: Window) -> Bool {
 }
 
 pub spec fn plan_works(plaza: Plaza, dials: [Step]) -> Bool {
-  dials.size == plaza.groups.size
-    and (every group in 0..dials.size { group_hears(plaza, dials, group) })
+  everyone_hears(plaza, dials)
     and every window in plaza.windows { is_in_peace(plaza, dials, window) }
 }
 
@@ -80,4 +90,40 @@ pub spec fn is_quietest_plan(plaza: Plaza, dials: [Step]) -> Bool {
 
 pub spec fn has_no_plan(plaza: Plaza) -> Bool {
   every dials: List<Step> { not plan_works(plaza, dials) }
+}
+
+// At these dials, all these groups would hear if their margins were lower by `relief`.
+pub spec fn would_hear(plaza: Plaza, groups: [Size], relief: Relief, dials: [Step]) -> Bool {
+  dials.size == plaza.groups.size and every group in groups {
+    group < dials.size
+      and leads_everywhere(plaza, dials, group, 10 * plaza.groups[group].margin - relief)
+  }
+}
+
+pub spec fn would_share(plaza: Plaza, groups: [Size], relief: Relief) -> Bool {
+  any dials: List<Step> { would_hear(plaza, groups, relief, dials) }
+}
+
+// These groups can't all hear at any dials, and without any one of them the rest could.
+pub spec fn is_clash(plaza: Plaza, groups: [Size]) -> Bool {
+  are_groups(groups, plaza.groups.size)
+    and not would_share(plaza, groups, 0)
+    and every group in groups {
+      would_share(plaza, groups.filter(other => other != group), 0)
+    }
+}
+
+// Lowering these groups' margins lets them hear just when it's by `gap` or more. If that's none,
+// even `max_shortfall` wouldn't do.
+pub spec fn is_shortfall(plaza: Plaza, groups: [Size], gap: Int?) -> Bool {
+  (if gap is some(tenths) { 0 < tenths <= max_shortfall }) and every relief: Relief {
+    would_share(plaza, groups, relief) == (gap is some(least) and least <= relief)
+  }
+}
+
+// At these dials, each group hears unless it's in one of the clashes.
+pub spec fn the_rest_hear(plaza: Plaza, clashes: [List<Size>], dials: [Step]) -> Bool {
+  dials.size == plaza.groups.size and every group in 0..dials.size {
+    is_named(clashes, group) or group_hears(plaza, dials, group)
+  }
 }

@@ -1,5 +1,5 @@
 // Measures a plaza, finds its verdict, and keeps the figures that explain it.
-import ./clashes
+import ./clashes { Relief, are_apart, are_groups }
 import ./dials { Dancers, Neighbor, Puzzle, Spot, hears, other_songs }
 import ./grid { Area, Point }
 import ./plaza { Plaza }
@@ -36,6 +36,20 @@ pub type Survey { pub readonly plaza: Plaza, pub readonly finding: Finding }
   } else {
     has_no_plan(@plaza)
   }
+  // **The groups that are named really clash,** by as much as is shown, and the others can all
+  // hear.
+  claim if @finding is :clashes(found) { are_the_clashes(@plaza, found) }
+
+spec fn are_the_clashes(plaza: Plaza, found: [Clash]) -> Bool {
+  named = found.map(clash => clash.groups)
+  not found.is_empty()
+    and (every clash in found {
+      rules.is_clash(plaza, clash.groups)
+        and rules.is_shortfall(plaza, clash.groups, clash.shortfall)
+    })
+    and are_apart(named)
+    and any dials: List<Step> { rules.the_rest_hear(plaza, named, dials) }
+}
 
 pub fn Survey.of(take plaza: Plaza) -> Survey {
   claim result.plaza == plaza
@@ -45,8 +59,7 @@ pub fn Survey.of(take plaza: Plaza) -> Survey {
   finding: Finding = match verdict.decide(puzzle) {
     :accepted(dials) => :setting(measure(plaza, puzzle, dials, []))
     :too_loud(dials, windows) => :setting(measure(plaza, puzzle, dials, windows))
-    :drowned_out(found) => :clashes(found.sorted()
-      .map(groups => Clash { groups, shortfall: clashes.shortfall(puzzle, groups) }))
+    :drowned_out(found) => :clashes(measure_clashes(proof_only(plaza), puzzle, found))
   }
 
   Survey { plaza, finding }
@@ -161,6 +174,26 @@ fn puzzle_for(plaza: Plaza) -> Puzzle {
       spot: spot_at(plaza, window.square.center()),
     }),
   }
+}
+
+fn measure_clashes(plaza: ProofOnly<Plaza>, puzzle: Puzzle, found: [List<Size>]) -> List<Clash> {
+  proved require is_puzzle_of(puzzle, plaza) and not found.is_empty() and are_apart(found)
+  proved require every groups in found { clashes.is_clash(puzzle, groups) }
+  proved require any steps: List<Step> { verdict.the_rest_hear(puzzle, found, steps) }
+
+  claim are_the_clashes(plaza, result)
+
+  in_order = found.sorted()
+  proof order_is_ignored(plaza, puzzle, found, in_order)
+  measured = in_order.map(groups => Clash { groups, shortfall: clashes.shortfall(puzzle, groups) })
+  prove measured.map(clash => clash.groups) == in_order
+  prove every clash in measured {
+    rules.is_clash(plaza, clash.groups) and rules.is_shortfall(plaza, clash.groups, clash.shortfall)
+  } by {
+    same_clash(plaza, puzzle, clash)
+  }
+
+  measured
 }
 
 fn measure(plaza: Plaza, puzzle: Puzzle, steps: [Step], disturbed: [Size]) -> Setting {

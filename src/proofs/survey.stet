@@ -11,16 +11,20 @@ proof fn same_sounds(plaza: Plaza, point: Point, spot: Spot, steps: [Step]) {
   }
 }
 
-proof fn same_hearing(plaza: Plaza, puzzle: Puzzle, steps: [Step], group: Size) {
+proof fn same_leads(plaza: Plaza, puzzle: Puzzle, steps: [Step], group: Size, lead: dials.Margin) {
   require is_puzzle_of(puzzle, plaza) and group < steps.size == plaza.groups.size
 
-  claim hears(puzzle, group, steps) == rules.group_hears(plaza, steps, group)
+  claim rules.leads_everywhere(plaza, steps, group, lead)
+    == every spot in puzzle.groups[group].spots {
+      energy_at(spot.levels[group] - lead, steps[group])
+        >= energy(puzzle.street_noise) + other_songs(spot, group, steps)
+    }
 
   points = dancing_points(plaza.groups[group].area)
   spots = puzzle.groups[group].spots
   prove every at, point in points {
-    rules.hears_at(plaza, steps, group, point)
-      == (energy_at(spots[at].levels[group] - puzzle.groups[group].margin, steps[group])
+    rules.leads_by(plaza, steps, group, point, lead)
+      == (energy_at(spots[at].levels[group] - lead, steps[group])
         >= energy(puzzle.street_noise) + other_songs(spots[at], group, steps))
   } by {
     same_sounds(plaza, point, spots[at], steps)
@@ -31,18 +35,23 @@ proof fn same_hearing(plaza: Plaza, puzzle: Puzzle, steps: [Step], group: Size) 
   }
 }
 
+proof fn same_hearing(plaza: Plaza, puzzle: Puzzle, steps: [Step]) {
+  require is_puzzle_of(puzzle, plaza) and steps.size == plaza.groups.size
+
+  claim every group in 0..steps.size {
+    hears(puzzle, group, steps) == rules.group_hears(plaza, steps, group)
+  } by {
+    same_leads(plaza, puzzle, steps, group, puzzle.groups[group].margin)
+  }
+}
+
 proof fn same_working(plaza: Plaza, puzzle: Puzzle, steps: [Step]) {
   require is_puzzle_of(puzzle, plaza)
 
   claim works(puzzle, steps) == rules.plan_works(plaza, steps)
 
   if steps.size == plaza.groups.size {
-    prove every group in 0..steps.size {
-      hears(puzzle, group, steps) == rules.group_hears(plaza, steps, group)
-    } by {
-      same_hearing(plaza, puzzle, steps, group)
-    }
-
+    same_hearing(plaza, puzzle, steps)
     prove every index, window in plaza.windows {
       is_disturbed(puzzle.windows[index], steps) != rules.is_in_peace(plaza, steps, window)
     } by {
@@ -56,5 +65,90 @@ proof fn same_plans(plaza: Plaza, puzzle: Puzzle) {
 
   claim every steps: List<Step> { works(puzzle, steps) == rules.plan_works(plaza, steps) } by {
     same_working(plaza, puzzle, steps)
+  }
+}
+
+proof fn same_relief(plaza: Plaza, puzzle: Puzzle, groups: [Size], relief: Relief, steps: [Step]) {
+  require is_puzzle_of(puzzle, plaza) and every group in groups { group < plaza.groups.size }
+
+  claim clashes.would_hear(puzzle, groups, relief, steps)
+    == rules.would_hear(plaza, groups, relief, steps)
+
+  if steps.size == plaza.groups.size {
+    prove every group in groups {
+      rules.leads_everywhere(plaza, steps, group, 10 * plaza.groups[group].margin - relief)
+        == every spot in puzzle.groups[group].spots {
+          energy_at(spot.levels[group] - puzzle.groups[group].margin + relief, steps[group])
+            >= energy(puzzle.street_noise) + other_songs(spot, group, steps)
+        }
+    } by {
+      same_leads(plaza, puzzle, steps, group, 10 * plaza.groups[group].margin - relief)
+    }
+  }
+}
+
+proof fn same_sharing(plaza: Plaza, puzzle: Puzzle, groups: [Size], relief: Relief) {
+  require is_puzzle_of(puzzle, plaza) and every group in groups { group < plaza.groups.size }
+
+  claim clashes.would_share(puzzle, groups, relief) == rules.would_share(plaza, groups, relief)
+  claim if relief == 0 {
+    clashes.cannot_share(puzzle, groups) != rules.would_share(plaza, groups, 0)
+  }
+
+  prove every steps: List<Step> {
+    clashes.would_hear(puzzle, groups, relief, steps)
+      == rules.would_hear(plaza, groups, relief, steps)
+  } by {
+    same_relief(plaza, puzzle, groups, relief, steps)
+  }
+
+  prove every steps: List<Step> {
+    clashes.would_hear(puzzle, groups, 0, steps) == dials.all_hear(puzzle, groups, steps)
+  }
+}
+
+proof fn same_clash(plaza: Plaza, puzzle: Puzzle, clash: Clash) {
+  require is_puzzle_of(puzzle, plaza) and clashes.is_clash(puzzle, clash.groups)
+  require clashes.is_shortfall(puzzle, clash.groups, clash.shortfall)
+
+  claim rules.is_clash(plaza, clash.groups)
+  claim rules.is_shortfall(plaza, clash.groups, clash.shortfall)
+
+  same_sharing(plaza, puzzle, clash.groups, 0)
+  prove every group in clash.groups {
+    rules.would_share(plaza, clash.groups.filter(other => other != group), 0)
+  } by {
+    same_sharing(plaza, puzzle, clash.groups.filter(other => other != group), 0)
+  }
+
+  prove every relief: Relief {
+    clashes.would_share(puzzle, clash.groups, relief)
+      == rules.would_share(plaza, clash.groups, relief)
+  } by {
+    same_sharing(plaza, puzzle, clash.groups, relief)
+  }
+}
+
+proof fn order_is_ignored(
+  plaza: Plaza,
+  puzzle: Puzzle,
+  found: [List<Size>],
+  in_order: [List<Size>],
+) {
+  require is_puzzle_of(puzzle, plaza) and is_permutation(in_order, found) and are_apart(found)
+  require any steps: List<Step> { verdict.the_rest_hear(puzzle, found, steps) }
+
+  claim are_apart(in_order)
+  claim any steps: List<Step> { rules.the_rest_hear(plaza, in_order, steps) }
+
+  permutation_all_pairs(in_order, found, (one, other) => every group in one {
+    not other.has(group)
+  })
+
+  permutation_has_same_items(in_order, found)
+  prove every steps: List<Step> {
+    if verdict.the_rest_hear(puzzle, found, steps) { rules.the_rest_hear(plaza, in_order, steps) }
+  } by {
+    same_hearing(plaza, puzzle, steps)
   }
 }
