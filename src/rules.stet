@@ -36,7 +36,11 @@ fn known_loss(speaker: Point, heading: Heading, listener: Point) -> Int? {
 
 // The energy of one group's song at a point.
 pub spec fn song(plaza: Plaza, dials: [Step], group: Int, point: Point) -> Int {
-  energy_at(full_level(plaza.groups[group].speaker, point), dials[group])
+  if 0 <= group < dials.size == plaza.groups.size {
+    energy_at(full_level(plaza.groups[group].speaker, point), dials[group])
+  } else {
+    0
+  }
 }
 
 // All the songs together.
@@ -125,5 +129,25 @@ pub spec fn is_shortfall(plaza: Plaza, groups: [Size], gap: Int?) -> Bool {
 pub spec fn the_rest_hear(plaza: Plaza, clashes: [List<Size>], dials: [Step]) -> Bool {
   dials.size == plaza.groups.size and every group in 0..dials.size {
     is_named(clashes, group) or group_hears(plaza, dials, group)
+  }
+}
+
+// These are different groups, and their music alone is over the window's limit.
+pub spec fn are_enough(plaza: Plaza, dials: [Step], window: Window, groups: [Size]) -> Bool {
+  are_groups(groups, dials.size)
+    and groups.sum(group => song(plaza, dials, group, middle(window.square)))
+      > energy(10 * window.limit)
+}
+
+pub spec fn are_fewest(plaza: Plaza, dials: [Step], window: Window, groups: [Size]) -> Bool {
+  are_enough(plaza, dials, window, groups) and every other: List<Size> {
+    if are_enough(plaza, dials, window, other) { groups.size <= other.size }
+  }
+}
+
+// Any dials at which every group hears put this window over its limit.
+pub spec fn is_always_disturbed(plaza: Plaza, window: Window) -> Bool {
+  every dials: List<Step> {
+    if everyone_hears(plaza, dials) { not is_in_peace(plaza, dials, window) }
   }
 }

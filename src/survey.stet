@@ -39,6 +39,25 @@ pub type Survey { pub readonly plaza: Plaza, pub readonly finding: Finding }
   // **The groups that are named really clash,** by as much as is shown, and the others can all
   // hear.
   claim if @finding is :clashes(found) { are_the_clashes(@plaza, found) }
+  // **The windows that are named really are disturbed,** and the others aren't.
+  claim if @finding is :setting(setting) {
+    rules.everyone_hears(@plaza, setting.dials)
+      and are_the_complaints(@plaza, setting.dials, setting.complaints)
+  }
+
+spec fn are_the_complaints(plaza: Plaza, steps: [Step], complaints: [Complaint]) -> Bool {
+  (every complaint in complaints { is_fair(plaza, steps, complaint) })
+    and every index, window in plaza.windows {
+      rules.is_in_peace(plaza, steps, window)
+        or any complaint in complaints { complaint.window == index }
+    }
+}
+
+spec fn is_fair(plaza: Plaza, steps: [Step], complaint: Complaint) -> Bool {
+  plaza.windows.get(complaint.window) is some(window)
+    and rules.is_always_disturbed(plaza, window)
+    and rules.are_fewest(plaza, steps, window, complaint.groups)
+}
 
 spec fn are_the_clashes(plaza: Plaza, found: [Clash]) -> Bool {
   named = found.map(clash => clash.groups)
@@ -197,19 +216,29 @@ fn measure_clashes(plaza: ProofOnly<Plaza>, puzzle: Puzzle, found: [List<Size>])
 }
 
 fn measure(plaza: Plaza, puzzle: Puzzle, steps: [Step], disturbed: [Size]) -> Setting {
-  proved require steps.size == puzzle.groups.size
-  proved require every window in disturbed {
-    window < puzzle.windows.size and is_disturbed(puzzle.windows[window], steps)
+  proved require is_puzzle_of(puzzle, plaza) and verdict.everyone_hears(puzzle, steps)
+  proved require verdict.are_the_disturbed(puzzle, steps, disturbed)
+
+  claim result.dials == steps and result.complaints.size == disturbed.size
+  claim are_the_complaints(plaza, steps, result.complaints)
+
+  complaints = disturbed.map(window => Complaint {
+    window,
+    groups: verdict.loudest_groups(puzzle.windows[window], steps),
+  })
+
+  proof same_windows(plaza, puzzle, steps)
+  prove every complaint in complaints { is_fair(plaza, steps, complaint) } by {
+    same_complaint(plaza, puzzle, steps, complaint)
   }
+
+  prove every at, window in disturbed { complaints[at].window == window }
 
   Setting {
     dials: steps,
     worst_spots: puzzle.everyone().map(group => worst_spot(plaza, puzzle, group, steps)),
     window_levels: puzzle.windows.map(window => level_of(music_at(window.spot, steps))),
-    complaints: disturbed.map(window => Complaint {
-      window,
-      groups: verdict.loudest_groups(puzzle.windows[window], steps),
-    }),
+    complaints,
   }
 }
 

@@ -32,6 +32,20 @@ pub spec fn works(puzzle: Puzzle, dials: [Step]) -> Bool {
     and every window in puzzle.windows { not is_disturbed(window, dials) }
 }
 
+// Any dials at which every group hears disturb this window.
+pub spec fn is_always_disturbed(puzzle: Puzzle, window: Neighbor) -> Bool {
+  window.spot.levels.size == puzzle.groups.size and every dials: List<Step> {
+    if everyone_hears(puzzle, dials) { is_disturbed(window, dials) }
+  }
+}
+
+// These are just the windows that `dials` disturb, and no other dials would help them.
+pub spec fn are_the_disturbed(puzzle: Puzzle, dials: [Step], windows: [Size]) -> Bool {
+  (every index in windows {
+    index < puzzle.windows.size and is_always_disturbed(puzzle, puzzle.windows[index])
+  }) and every index, window in puzzle.windows { windows.has(index) == is_disturbed(window, dials) }
+}
+
 // The energy that reaches this spot from all the speakers together.
 pub fn music_at(spot: Spot, dials: [Step]) -> Int {
   require dials.size == spot.levels.size
@@ -108,15 +122,7 @@ pub fn decide(puzzle: Puzzle) -> Verdict {
   claim if result is :too_loud(dials, windows) {
     everyone_hears(puzzle, dials)
       and not windows.is_empty()
-      and (every index in windows { index < puzzle.windows.size })
-      and (every index, window in puzzle.windows {
-        windows.has(index) == is_disturbed(window, dials)
-      })
-      and every other: List<Step> {
-        if everyone_hears(puzzle, other) {
-          every index in windows { is_disturbed(puzzle.windows[index], other) }
-        }
-      }
+      and are_the_disturbed(puzzle, dials, windows)
   }
 
   // **No group is blamed for nothing.**

@@ -45,26 +45,63 @@ proof fn same_hearing(plaza: Plaza, puzzle: Puzzle, steps: [Step]) {
   }
 }
 
+proof fn same_windows(plaza: Plaza, puzzle: Puzzle, steps: [Step]) {
+  require is_puzzle_of(puzzle, plaza) and steps.size == plaza.groups.size
+
+  claim every index, window in plaza.windows {
+    is_disturbed(puzzle.windows[index], steps) != rules.is_in_peace(plaza, steps, window)
+  } by {
+    same_sounds(plaza, middle(window.square), puzzle.windows[index].spot, steps)
+  }
+}
+
 proof fn same_working(plaza: Plaza, puzzle: Puzzle, steps: [Step]) {
   require is_puzzle_of(puzzle, plaza)
 
+  claim verdict.everyone_hears(puzzle, steps) == rules.everyone_hears(plaza, steps)
   claim works(puzzle, steps) == rules.plan_works(plaza, steps)
 
   if steps.size == plaza.groups.size {
     same_hearing(plaza, puzzle, steps)
-    prove every index, window in plaza.windows {
-      is_disturbed(puzzle.windows[index], steps) != rules.is_in_peace(plaza, steps, window)
-    } by {
-      same_sounds(plaza, middle(window.square), puzzle.windows[index].spot, steps)
-    }
+    same_windows(plaza, puzzle, steps)
   }
 }
 
 proof fn same_plans(plaza: Plaza, puzzle: Puzzle) {
   require is_puzzle_of(puzzle, plaza)
 
-  claim every steps: List<Step> { works(puzzle, steps) == rules.plan_works(plaza, steps) } by {
+  claim every steps: List<Step> {
+    verdict.everyone_hears(puzzle, steps) == rules.everyone_hears(plaza, steps)
+      and works(puzzle, steps) == rules.plan_works(plaza, steps)
+  } by {
     same_working(plaza, puzzle, steps)
+  }
+}
+
+proof fn same_complaint(plaza: Plaza, puzzle: Puzzle, steps: [Step], complaint: Complaint) {
+  require is_puzzle_of(puzzle, plaza) and steps.size == plaza.groups.size
+  require complaint.window < plaza.windows.size
+  require verdict.is_always_disturbed(puzzle, puzzle.windows[complaint.window])
+  require verdict.are_fewest(puzzle.windows[complaint.window], steps, complaint.groups)
+
+  claim is_fair(plaza, steps, complaint)
+
+  (window, neighbor) = (plaza.windows[complaint.window], puzzle.windows[complaint.window])
+  prove every other: List<Step> {
+    if rules.everyone_hears(plaza, other) { not rules.is_in_peace(plaza, other, window) }
+  } by {
+    same_working(plaza, puzzle, other)
+    same_windows(plaza, puzzle, other)
+  }
+
+  prove every groups: List<Size> {
+    verdict.are_enough(neighbor, steps, groups) == rules.are_enough(plaza, steps, window, groups)
+  } by {
+    sum_same(
+      groups,
+      group => verdict.song_at(neighbor.spot, steps, group),
+      group => rules.song(plaza, steps, group, middle(window.square)),
+    )
   }
 }
 
