@@ -22,7 +22,10 @@ pub const max_level = 1500
 const min_level = -400
 
 type Energies = List<Int>
-  where it.size == max_level - min_level + 1 and it[0] >= 0 and it.is_sorted()
+  where it.size == max_level - min_level + 1
+    and it[0] >= 0
+    and it[-min_level] > 0
+    and it.is_sorted()
 
 // The energy at each level from `min_level` to `max_level`, in thousandths of that of 0 dB.
 const energies: Energies = List.filled_by(max_level - min_level + 1, index => {
@@ -58,8 +61,16 @@ pub fn level_at(full_level: Int, step: Step) -> Int {
   full_level - (top_step - step) * tenths_per_step
 }
 
-// Rounds up, so the result is over a limit exactly when the energy is.
+// This level is over a limit exactly when the energy is.
+pub spec fn is_level_of(level: Int, total_energy: Int) -> Bool {
+  min_level <= level <= max_level + 1
+    and every limit in min_level..=max_level { (level > limit) == (total_energy > energy(limit)) }
+}
+
+// Rounds up.
 pub fn level_of(total_energy: Int) -> Int {
+  claim is_level_of(result, total_energy)
+
   min_level + energies.partition_point(lower => lower < total_energy)
 }
 

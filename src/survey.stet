@@ -4,7 +4,7 @@ import ./dials { Dancers, Neighbor, Puzzle, Spot, hears, other_songs }
 import ./grid { Area, Point }
 import ./plaza { Plaza }
 import ./rules { full_level, has_no_plan, is_danced_on, is_quietest_plan, middle }
-import ./sound { Step, energy, energy_at, level_at, level_of, tenths_per_decibel }
+import ./sound { Step, energy, energy_at, is_level_of, level_at, level_of, tenths_per_decibel }
 import ./verdict { all_songs, is_disturbed, music_at, works }
 
 part proofs/survey
@@ -44,6 +44,31 @@ pub type Survey { pub readonly plaza: Plaza, pub readonly finding: Finding }
     rules.everyone_hears(@plaza, setting.dials)
       and are_the_complaints(@plaza, setting.dials, setting.complaints)
   }
+  // **The figures are right,** and rounded to the safe side.
+  claim if @finding is :setting(setting) { are_the_figures(@plaza, setting) }
+
+spec fn are_the_figures(plaza: Plaza, setting: Setting) -> Bool {
+  setting.worst_spots.size == setting.dials.size == plaza.groups.size
+    and (every group, worst in setting.worst_spots {
+      is_worst_spot(plaza, setting.dials, group, worst)
+    })
+    and setting.window_levels.size == plaza.windows.size
+    and every index, window in plaza.windows {
+      is_level_of(
+        setting.window_levels[index],
+        rules.music(plaza, setting.dials, middle(window.square)),
+      )
+    }
+}
+
+// The song leads by this much all over the area, and by less than a tenth more at this point. That
+// is never under its margin.
+spec fn is_worst_spot(plaza: Plaza, steps: [Step], group: Int, worst: WorstSpot) -> Bool {
+  is_danced_on(plaza.groups[group].area, worst.point)
+    and rules.leads_everywhere(plaza, steps, group, worst.lead)
+    and not rules.leads_by(plaza, steps, group, worst.point, worst.lead + 1)
+    and worst.lead >= 10 * plaza.groups[group].margin
+}
 
 spec fn are_the_complaints(plaza: Plaza, steps: [Step], complaints: [Complaint]) -> Bool {
   (every complaint in complaints { is_fair(plaza, steps, complaint) })
@@ -220,7 +245,7 @@ fn measure(plaza: Plaza, puzzle: Puzzle, steps: [Step], disturbed: [Size]) -> Se
   proved require verdict.are_the_disturbed(puzzle, steps, disturbed)
 
   claim result.dials == steps and result.complaints.size == disturbed.size
-  claim are_the_complaints(plaza, steps, result.complaints)
+  claim are_the_complaints(plaza, steps, result.complaints) and are_the_figures(plaza, result)
 
   complaints = disturbed.map(window => Complaint {
     window,
@@ -234,6 +259,12 @@ fn measure(plaza: Plaza, puzzle: Puzzle, steps: [Step], disturbed: [Size]) -> Se
 
   prove every at, window in disturbed { complaints[at].window == window }
 
+  prove every index, window in plaza.windows {
+    all_songs(puzzle.windows[index].spot, steps) == rules.music(plaza, steps, middle(window.square))
+  } by {
+    same_sounds(plaza, middle(window.square), puzzle.windows[index].spot, steps)
+  }
+
   Setting {
     dials: steps,
     worst_spots: puzzle.everyone().map(group => worst_spot(plaza, puzzle, group, steps)),
@@ -243,10 +274,27 @@ fn measure(plaza: Plaza, puzzle: Puzzle, steps: [Step], disturbed: [Size]) -> Se
 }
 
 fn worst_spot(plaza: Plaza, puzzle: Puzzle, group: Size, steps: [Step]) -> WorstSpot {
+  proved require is_puzzle_of(puzzle, plaza) and group < steps.size == plaza.groups.size
+  proved require hears(puzzle, group, steps)
+
+  claim is_worst_spot(plaza, steps, group, result)
+
   leads = puzzle.groups[group].spots.map(
     spot => level_at(spot.levels[group], steps[group])
       - level_of(spot.din(group, steps, puzzle.street_noise))
   )
   worst = leads.find_min_by(lead => lead) else panic("an area has at least one square")
-  WorstSpot { point: dancing_points(plaza.groups[group].area)[worst], lead: leads[worst] }
+  points = dancing_points(plaza.groups[group].area)
+  proof same_hearing(plaza, puzzle, steps)
+  prove every point in points { is_danced_on(plaza.groups[group].area, point) } by {
+    prove points.has(point)
+  }
+
+  prove every at, point in points { is_lead(plaza, steps, group, point, leads[at]) } by {
+    lead_from_levels(plaza, steps, group, point, puzzle.groups[group].spots[at], leads[at])
+  }
+
+  prove every point in points { rules.leads_by(plaza, steps, group, point, leads[worst]) }
+
+  WorstSpot { point: points[worst], lead: leads[worst] }
 }

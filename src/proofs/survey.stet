@@ -189,3 +189,37 @@ proof fn order_is_ignored(
     same_hearing(plaza, puzzle, steps)
   }
 }
+
+// The song leads by any amount up to `lead` at this point, and by no more.
+spec fn is_lead(plaza: Plaza, steps: [Step], group: Int, point: Point, lead: Int) -> Bool {
+  10 * plaza.groups[group].margin <= lead <= sound.max_level
+    and not rules.leads_by(plaza, steps, group, point, lead + 1)
+    and every less: Int {
+      if 0 <= less <= sound.max_level and less <= lead {
+        rules.leads_by(plaza, steps, group, point, less)
+      }
+    }
+}
+
+proof fn lead_from_levels(
+  plaza: Plaza,
+  steps: [Step],
+  group: Size,
+  point: Point,
+  spot: Spot,
+  lead: Int,
+) {
+  require is_spot_at(spot, plaza, point) and group < steps.size == plaza.groups.size
+  require rules.leads_by(plaza, steps, group, point, 10 * plaza.groups[group].margin)
+  require is_level_of(
+    level_at(spot.levels[group], steps[group]) - lead,
+    energy(10 * plaza.street_noise) + other_songs(spot, group, steps),
+  )
+
+  claim is_lead(plaza, steps, group, point, lead)
+
+  same_sounds(plaza, point, spot, steps)
+  prove other_songs(spot, group, steps) >= 0
+  prove energy(10 * plaza.street_noise) > 0
+  prove steps[group] > 0
+}
