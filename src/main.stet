@@ -15,6 +15,10 @@ import ./survey { Survey }
 import ./view
 import ./wording
 
+// **Only a sheet is printed.** `sheet.of` has none unless the plan works.
+claim never uses files except [files.read, write_sheet, Storage.save]
+claim never uses io.write_stdout except [print_sheet]
+
 // Finds the quietest volumes at which dance groups can share a plaza.
 data Options {
   file: cli.File,    // where the plaza is kept; it's made if it's missing
@@ -42,6 +46,18 @@ fn autosave(edit state: State) {
 
 // Returns what to tell the organizer.
 fn write_sheet(state: State) -> Text {
+  claim never uses files except [files.read, io.save]
+  claim before io.save(_, contents, _) {
+    last sheet.of(shown) returned some(text)
+      and shown == state.app.survey
+      and contents == text.bytes
+  }
+
+  // The sheet isn't written to a path that was found to be the plaza's own file.
+  claim before io.save(path, _, _) {
+    last io.is_same_file(path, state.storage.path) returned false
+  }
+
   survey = state.app.survey
   text = sheet.of(survey) else return "Not printed: {sheet.why_not(survey)}."
   if io.is_same_file(state.sheet_path, state.storage.path) {
@@ -87,6 +103,14 @@ fn edit_plaza(take state: State) -> u8 {
 }
 
 fn print_sheet(plaza: Plaza) -> u8 {
+  claim before io.write_stdout(contents) {
+    last sheet.of(surveyed) returned some(text)
+      and surveyed.plaza == plaza
+      and contents == text.bytes
+  }
+
+  claim if result == 0 { io.write_stdout returned _ }
+
   survey = Survey.of(plaza)
   text = sheet.of(survey) else {
     io.print_error("plaza: {sheet.why_not(survey)}")

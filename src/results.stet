@@ -3,6 +3,7 @@ import extra/term_ui as ui
 import extra/tui { Style }
 import ./map
 import ./plaza { letter }
+import ./rules { has_no_plan }
 import ./sound { in_decibels }
 import ./survey { Survey }
 import ./wording
@@ -13,18 +14,33 @@ const first_steps = "To draw a group's area, go to one corner and press g. Then 
 const heading_style = Style { dim: true }
 
 pub fn show(survey: Survey) {
+  claim before headline(shown) { shown == survey }
+  claim survey.plaza.groups.is_empty() or headline called
+
   if survey.plaza.groups.is_empty() { return ui.text(first_steps) }
+
+  headline(survey)
+  for sentence in wording.conflicts(survey) { ui.text(sentence) }
+
+  groups_table(survey)
+  if not survey.plaza.windows.is_empty() { windows_table(survey) }
+}
+
+fn headline(survey: Survey) {
+  claim ui.label called
+  claim before ui.label(words, _, _, _, _) {
+    if has_no_plan(survey.plaza) {
+      words == "✗ No setting works"
+    } else {
+      words == "✓ This plan works"
+    }
+  }
 
   if survey.accepted() is none {
     ui.label("✗ No setting works", style: Style { color: :red, bold: true })
   } else {
     ui.label("✓ This plan works", style: Style { color: :green, bold: true })
   }
-
-  for sentence in wording.conflicts(survey) { ui.text(sentence) }
-
-  groups_table(survey)
-  if not survey.plaza.windows.is_empty() { windows_table(survey) }
 }
 
 fn groups_table(survey: Survey) {

@@ -3,6 +3,7 @@ import unicode
 import ./grid { Square, meters_per_square }
 import ./map
 import ./plaza { Plaza, letter }
+import ./rules { has_no_plan, is_quietest_plan }
 import ./sound { in_decibels, top_step }
 import ./survey { Setting, Survey }
 
@@ -12,6 +13,11 @@ const ruler_width = 4
 
 // There's a sheet only for an accepted plan that has a group in it.
 pub fn of(survey: Survey) -> Text? {
+  claim (result is none) == (has_no_plan(survey.plaza) or survey.plaza.groups.is_empty())
+  claim before speakers_table(drawn, setting) {
+    drawn == survey.plaza and is_quietest_plan(drawn, setting.dials)
+  }
+
   setting = try survey.accepted()
   plaza = survey.plaza
   if plaza.groups.is_empty() { return none }
@@ -34,6 +40,15 @@ pub fn of(survey: Survey) -> Text? {
 fn place(point: grid.Point) -> Text { "{point.east}, {point.south}" }
 
 fn speakers_table(plaza: Plaza, setting: Setting) -> Text {
+  // Each group has a row, with its own dial.
+  claim before unicode.format_table(rows, _) {
+    rows.size == plaza.groups.size + 1 and every group in 0..plaza.groups.size {
+      rows[group + 1].get(1) is some(cell)
+        and setting.dials.get(group) is some(step)
+        and cell == "{step}"
+    }
+  }
+
   var rows: List<List<Text>> = [["Speaker", "Dial", "Place", "Facing", "Power"]]
   for index, group in plaza.groups {
     speaker = group.speaker
