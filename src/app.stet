@@ -13,7 +13,7 @@ pub type Hand =
   | naming(Item)
 
 pub type App {
-  // The drawing as of the last finished change. It never has a fault.
+  // The drawing as of the last finished change.
   pub readonly plaza: Plaza,
   // What's on the screen. That's `plaza` too, unless something is in hand.
   pub readonly survey: Survey,
@@ -30,6 +30,12 @@ pub type App {
   pub shows_help: Bool = false,
   pub typed_name: Text = "",
 }
+  // **The verdict is never out of date.** With nothing in hand, it's for the drawing that's saved.
+  claim if @hand is :empty { @survey.plaza == @plaza }
+  // **Whatever is saved passes the check that loading makes,** even after an undo or a redo.
+  claim @plaza.fault() is none
+  claim every version in @past { version.value.fault() is none }
+  claim every version in @future { version.value.fault() is none }
 
 pub fn App.new(plaza: Plaza) -> App {
   require plaza.fault() is none
@@ -129,8 +135,7 @@ pub fn App.put_down(edit self) {
   if not @allows(@survey.plaza) { return }
 
   first_new_group = @plaza.groups.size
-  @hand = :empty
-  @finish_change()
+  @finish_change(@survey)
 
   // The next thing that a new group needs is a place for its speaker.
   if first_new_group < @plaza.groups.size {
@@ -195,19 +200,27 @@ pub fn App.finish_naming(edit self, item: Item) {
 
   var draft = copy @plaza
   draft.name_of(item) = name
-  @hand = :empty
-  @change_to(draft)
+  if @allows(draft) { @finish_change(Survey.of(draft)) }
 }
 
 // A change to something that's in hand isn't finished until it's put down.
 fn App.change_to(edit self, take draft: Plaza) {
-  if @hand is :empty and not @allows(draft) { return }
-
-  @survey = Survey.of(draft)
-  if @hand is :empty { @finish_change() }
+  if @hand is not :empty {
+    @survey = Survey.of(draft)
+  } else if @allows(draft) {
+    @finish_change(Survey.of(draft))
+  }
 }
 
-fn App.finish_change(edit self) {
+fn App.finish_change(edit self, take survey: Survey) {
+  proved require survey.plaza.fault() is none
+
+  // The drawing that's replaced can be had back.
+  claim @plaza == (old survey).plaza
+  claim @plaza == old @plaza or (@past.last() is some(version) and version.value == old @plaza)
+
+  @hand = :empty
+  @survey = survey
   if @survey.plaza == @plaza { return }
 
   @past.push(Frozen.of(replace(edit @plaza, @survey.plaza)))
@@ -227,6 +240,8 @@ pub fn App.redo(edit self) {
 }
 
 fn App.go_back_to(edit self, version: Plaza) {
+  proved require version.fault() is none
+
   @plaza = version
   @survey = Survey.of(version)
   @cursor = version.extent.nearest(@cursor)
