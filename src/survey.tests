@@ -1,7 +1,8 @@
-import math { pi }
-import random
 import ./example { at }
-import ./grid { Extent, Heading, Square }
+import ./grid { Extent }
+import ./model {
+  crowded_plaza, model_dials, model_lead, model_lead_at, model_level, model_points, roomy_plaza,
+}
 import ./plaza { Group, Speaker, Window }
 
 test "one group and one window, worked out by hand" {
@@ -31,7 +32,7 @@ test "the example doesn't work as it's drawn" {
 
 test "opposite corners of the largest map can be measured, at any power" {
   speaker = Speaker { square: at(0, 0), heading: :north_west, power: each(70, 110) }
-  survey = Survey.of(Plaza {
+  survey = checked_survey(Plaza {
     extent: Extent { columns: 100, rows: 100 },
     street_noise: each(30, 80),
     groups: [Group { area: Area.between(at(99, 99), at(99, 99)), speaker, margin: 20 }],
@@ -40,102 +41,127 @@ test "opposite corners of the largest map can be measured, at any power" {
   expect survey.finding is :clashes([clash]) and clash.groups == [0]
 }
 
-// Each group has a strip of the map to itself, with its speaker close by.
-fn random_plaza(seed: u64) -> Plaza {
-  var rng = random.new(seed)
-  groups = List.filled_by(1 + rng.below(4), strip => {
-    (column, row) = (12 * strip + 1, 2 + rng.below(20))
-    Group {
-      area: Area.between(at(column, row), at(column + rng.below(3), row + rng.below(3))),
-      speaker: Speaker {
-        square: at(column - 1 + rng.below(4), row - 1 + rng.below(4)),
-        heading: Heading.all[rng.below(8)],
-        power: 90 + rng.below(21),
-      },
-      margin: 1 + rng.below(6),
-    }
-  })
-
-  windows = List.filled_by(rng.below(4), index => Window {
-    square: at(12 * index, 0),
-    limit: 40 + rng.below(20),
-  })
-
-  Plaza {
-    extent: Extent { columns: 50, rows: 30 },
-    street_noise: 40 + rng.below(15),
-    groups,
-    windows,
-  }
-}
-
-// The model as README.md gives it, in floats and with no rounding.
-fn model_power(speaker: Speaker, step: Int, east: Int, south: Int) -> F64 {
-  (x, y) = (F64(east - 2 * speaker.square.column - 1), F64(2 * speaker.square.row + 1 - south))
-  distance = x.hypot(y)
-  angle = x.atan2(y) - F64(Int(speaker.heading)) * pi / 4.0
-  loss = if distance == 0.0 { 0.0 } else { 20.0 * distance.log10() + 6.0 * (1.0 - angle.cos()) }
-  if step == 0 {
-    0.0
-  } else {
-    F64(10).pow((F64(speaker.power - 2 * (20 - step)) - loss) / 10.0)
-  }
-}
-
-fn model_lead(plaza: Plaza, group: Size, steps: [Step]) -> F64 {
-  area = plaza.groups[group].area
-  var worst = F64.infinity()
-  for east in 2 * area.north_west.column..=2 * area.south_east.column + 2 {
-    for south in 2 * area.north_west.row..=2 * area.south_east.row + 2 {
-      var song = 0.0, rest = F64(10).pow(F64(plaza.street_noise) / 10.0)
-      for index, other in plaza.groups {
-        power = model_power(other.speaker, steps[index], east, south)
-        if index == group { song = power } else { rest += power }
-      }
-
-      worst = min(worst, 10.0 * (song / rest).log10())
-    }
-  }
-
-  worst
-}
-
-fn model_level(plaza: Plaza, square: Square, steps: [Step]) -> F64 {
-  var total = 0.0
-  for index, group in plaza.groups {
-    total += model_power(group.speaker, steps[index], 2 * square.column + 1, 2 * square.row + 1)
-  }
-
-  10.0 * total.log10()
-}
-
 // Each level is rounded by up to 0.05 dB, so a lead by 0.1 dB. A figure that's shown is then
 // rounded to the safe side, by up to 0.1 dB more.
-test "the figures agree with the unrounded model" {
-  var accepted = 0, disturbed = 0
-  for seed in 0..300 {
-    plaza = random_plaza(u64(seed))
-    survey = Survey.of(plaza)
-    setting = survey.setting() else continue
-    if survey.accepted() is none { disturbed += 1 } else { accepted += 1 }
+const rounding = 0.1
 
-    for index, group in plaza.groups {
-      shown = setting.worst_spots[index].lead
-      expect shown >= 10 * group.margin
-      expect -0.1 <= model_lead(plaza, index, setting.dials) - F64(shown) / 10.0 <= 0.2
+fn everyone_in(plaza: Plaza) -> List<Size> { List.filled_by(plaza.groups.size, group => group) }
 
-      var lower = copy setting.dials
-      lower[index] -= 1
-      expect model_lead(plaza, index, lower) < F64(group.margin) + 0.1
+fn check_groups(plaza: Plaza, setting: Setting) {
+  least = model_dials(plaza, everyone_in(plaza), rounding) else panic("the model has no dials")
+  most = model_dials(plaza, everyone_in(plaza), -rounding)
+  for index, group in plaza.groups {
+    expect least[index] <= setting.dials[index]
+    if most is some(steps) { expect setting.dials[index] <= steps[index] }
+
+    worst = setting.worst_spots[index]
+    shown = F64(worst.lead) / 10.0
+    expect worst.lead >= 10 * group.margin
+    expect -0.1 <= model_lead(plaza, index, setting.dials) - shown <= 0.2
+    expect model_points(group.area).has(worst.point)
+    expect -0.1 <= model_lead_at(plaza, index, setting.dials, worst.point) - shown <= 0.2
+
+    var lower = copy setting.dials
+    lower[index] -= 1
+    expect model_lead(plaza, index, lower) < F64(group.margin) + rounding
+  }
+}
+
+fn check_windows(plaza: Plaza, setting: Setting) {
+  for index, window in plaza.windows {
+    shown = setting.window_levels[index]
+    level = model_level(plaza, everyone_in(plaza), window.square, setting.dials)
+    expect -0.05 <= F64(shown) / 10.0 - level <= 0.15
+    expect (shown > 10 * window.limit)
+      == setting.complaints.any(complaint => complaint.window == index)
+  }
+
+  for complaint in setting.complaints {
+    window = plaza.windows[complaint.window]
+    limit = F64(window.limit)
+    expect model_level(plaza, complaint.groups, window.square, setting.dials) > limit - 0.05
+    for members in 0..1 << plaza.groups.size {
+      others = everyone_in(plaza).filter(group => ((members >> group) & 1) == 1)
+      if others.size < complaint.groups.size {
+        expect model_level(plaza, others, window.square, setting.dials) <= limit + 0.05
+      }
+    }
+  }
+}
+
+fn check_clashes(plaza: Plaza, found: [Clash]) {
+  expect not found.is_empty()
+  for clash in found {
+    expect model_dials(plaza, clash.groups, -rounding) is none
+    for group in clash.groups {
+      expect model_dials(plaza, clash.groups.filter(other => other != group), rounding) is not none
+      expect found.count(other => other.groups.has(group)) == 1
     }
 
-    for index, window in plaza.windows {
-      shown = setting.window_levels[index]
-      expect -0.05 <= F64(shown) / 10.0 - model_level(plaza, window.square, setting.dials) <= 0.15
-      expect (shown > 10 * window.limit)
-        == setting.complaints.any(complaint => complaint.window == index)
+    too_little = if clash.shortfall is some(tenths) { F64(tenths - 1) / 10.0 } else { 30.0 }
+    expect model_dials(plaza, clash.groups, too_little - rounding) is none
+    if clash.shortfall is some(tenths) {
+      expect model_dials(plaza, clash.groups, F64(tenths) / 10.0 + rounding) is not none
     }
   }
 
-  expect accepted >= 30 and disturbed >= 30
+  rest = everyone_in(plaza).filter(group => not found.any(clash => clash.groups.has(group)))
+  expect model_dials(plaza, rest, rounding) is not none
+}
+
+fn checked_survey(plaza: Plaza) -> Survey {
+  survey = Survey.of(plaza)
+  match survey.finding {
+    :clashes(found) => check_clashes(plaza, found)
+    :setting(setting) => {
+      check_groups(plaza, setting)
+      check_windows(plaza, setting)
+    }
+  }
+
+  survey
+}
+
+fn complaints_of(survey: Survey) -> List<Complaint> {
+  if survey.finding is :setting(setting) { setting.complaints } else { [] }
+}
+
+fn clashes_of(survey: Survey) -> List<Clash> {
+  if survey.finding is :clashes(found) { found } else { [] }
+}
+
+test "the figures agree with the unrounded model" {
+  surveys = List.filled_by(300, seed => checked_survey(roomy_plaza(u64(seed))))
+  expect surveys.count(survey => survey.accepted() is not none) >= 30
+  expect surveys.count(survey => not complaints_of(survey).is_empty()) >= 30
+  expect surveys
+      .flat_map(survey => complaints_of(survey))
+      .count(complaint => complaint.groups.size > 1)
+    >= 5
+}
+
+fn has_areas_that_touch(plaza: Plaza) -> Bool {
+  points = plaza.groups.flat_map(group => model_points(group.area))
+  Set.of(points).size < points.size
+}
+
+fn has_speaker_among_others(plaza: Plaza) -> Bool {
+  plaza.groups.any(
+    one => plaza.groups.any(other => one != other and other.area.has(one.speaker.square))
+  )
+}
+
+test "crowded plazas agree with the unrounded model, in every kind of clash" {
+  surveys = List.filled_by(400, seed => checked_survey(crowded_plaza(u64(seed))))
+  found = surveys.flat_map(survey => clashes_of(survey))
+  for size in 1..=3 { expect found.count(clash => clash.groups.size == size) >= 5 }
+  expect found.count(clash => clash.shortfall is none) >= 5
+  expect surveys.count(survey => clashes_of(survey).size > 1) >= 30
+  expect surveys.count(survey => survey.accepted() is not none) >= 10
+  expect surveys.count(survey => has_areas_that_touch(survey.plaza)) >= 30
+  expect surveys.count(survey => has_speaker_among_others(survey.plaza)) >= 30
+}
+
+test "any plaza agrees with the unrounded model" (seed: u64, is_crowded: Bool) {
+  _ = checked_survey(if is_crowded { crowded_plaza(seed) } else { roomy_plaza(seed) })
 }

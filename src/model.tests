@@ -1,0 +1,148 @@
+// The model as README.md gives it, in floats and with no rounding, and plazas to try it on. It
+// calls none of the code that it checks.
+import math { pi }
+import random
+import ./example { at }
+import ./grid { Area, Extent, Heading, Point, Square }
+import ./plaza { Group, Plaza, Speaker, Window }
+import ./sound { Step }
+
+pub fn model_loss(heading: Heading, east: Int, south: Int) -> F64 {
+  (x, y) = (F64(east), F64(-south))
+  distance = x.hypot(y)
+  angle = x.atan2(y) - F64(Int(heading)) * pi / 4.0
+  if distance == 0.0 { 0.0 } else { 20.0 * distance.log10() + 6.0 * (1.0 - angle.cos()) }
+}
+
+fn power_of(decibels: F64) -> F64 { F64(10).pow(decibels / 10.0) }
+
+fn model_power(speaker: Speaker, step: Int, point: Point) -> F64 {
+  (east, south) = (2 * speaker.square.column + 1, 2 * speaker.square.row + 1)
+  loss = model_loss(speaker.heading, point.east - east, point.south - south)
+  if step == 0 { 0.0 } else { power_of(F64(speaker.power - 2 * (20 - step)) - loss) }
+}
+
+pub fn model_points(area: Area) -> List<Point> {
+  var points = List<Point>()
+  for east in 2 * area.north_west.column..=2 * area.south_east.column + 2 {
+    for south in 2 * area.north_west.row..=2 * area.south_east.row + 2 {
+      points.push(Point { east, south })
+    }
+  }
+
+  points
+}
+
+pub fn model_lead_at(plaza: Plaza, group: Size, steps: [Step], point: Point) -> F64 {
+  var song = 0.0, rest = power_of(F64(plaza.street_noise))
+  for index, other in plaza.groups {
+    power = model_power(other.speaker, steps[index], point)
+    if index == group { song = power } else { rest += power }
+  }
+
+  10.0 * (song / rest).log10()
+}
+
+pub fn model_lead(plaza: Plaza, group: Size, steps: [Step]) -> F64 {
+  var worst = F64.infinity()
+  for point in model_points(plaza.groups[group].area) {
+    worst = min(worst, model_lead_at(plaza, group, steps, point))
+  }
+
+  worst
+}
+
+// The level of just these groups' music, in the middle of a square.
+pub fn model_level(plaza: Plaza, groups: [Size], square: Square, steps: [Step]) -> F64 {
+  point = Point { east: 2 * square.column + 1, south: 2 * square.row + 1 }
+  var total = 0.0
+  for group in groups {
+    total += model_power(plaza.groups[group].speaker, steps[group], point)
+  }
+
+  10.0 * total.log10()
+}
+
+// The lowest dials at which these groups hear, if their margins are lower by `relief` decibels. In
+// each round, all of them at once go to the step that they'd need if the others stayed as they are.
+pub fn model_dials(plaza: Plaza, groups: [Size], relief: F64) -> List<Step>? {
+  var steps: List<Step> = List.filled(plaza.groups.size, 0)
+  for group in groups { steps[group] = 1 }
+  loop {
+    var next = copy steps
+    for group in groups {
+      lack = F64(plaza.groups[group].margin) - relief - model_lead(plaza, group, steps)
+      next[group] = try Step.of(steps[group] + (lack / 2.0).ceil().to_int_clamped(0, 20))
+    }
+
+    if next == steps { return steps }
+    steps = next
+  }
+}
+
+// Each group has a strip of the map to itself, with its speaker close by.
+pub fn roomy_plaza(seed: u64) -> Plaza {
+  var rng = random.new(seed)
+  groups = List.filled_by(1 + rng.below(4), strip => {
+    (column, row) = (12 * strip + 1, 2 + rng.below(20))
+    Group {
+      area: Area.between(at(column, row), at(column + rng.below(3), row + rng.below(3))),
+      speaker: Speaker {
+        square: at(column - 1 + rng.below(4), row - 1 + rng.below(4)),
+        heading: Heading.all[rng.below(8)],
+        power: 90 + rng.below(21),
+      },
+      margin: 1 + rng.below(6),
+    }
+  })
+
+  windows = List.filled_by(rng.below(4), index => Window {
+    square: at(12 * index, 0),
+    limit: 40 + rng.below(20),
+  })
+
+  Plaza {
+    extent: Extent { columns: 50, rows: 30 },
+    street_noise: 40 + rng.below(15),
+    groups,
+    windows,
+  }
+}
+
+// Things go anywhere that they're allowed to on a small map. Areas are often side by side, and a
+// speaker is now and then in or near the area of the group before.
+pub fn crowded_plaza(seed: u64) -> Plaza {
+  var rng = random.new(seed)
+  street_noise = if rng.below(8) == 0 { 80 } else { 30 + rng.below(30) }
+  var plaza = Plaza { extent: Extent { columns: 20, rows: 12 }, street_noise }
+  for _ in 0..2 + rng.below(4) {
+    var corner = at(1 + rng.below(17), 1 + rng.below(9))
+    earlier = plaza.groups.last()?.area else Area.between(corner, corner)
+    if rng.below(4) == 0 {
+      corner = at(earlier.south_east.column + 1, earlier.north_west.row)
+    }
+
+    near = if rng.below(8) == 0 { earlier.north_west } else { corner }
+    var draft = copy plaza
+    draft.groups.push(Group {
+      area: Area.between(corner, at(corner.column + rng.below(2), corner.row + rng.below(2))),
+      speaker: Speaker {
+        square: at(near.column - 1 + rng.below(3), near.row - 1 + rng.below(3)),
+        heading: Heading.all[rng.below(8)],
+        power: 70 + rng.below(41),
+      },
+      margin: 1 + rng.below(if rng.below(8) == 0 { 20 } else { 3 }),
+    })
+
+    if draft.fault() is none { plaza = draft }
+  }
+
+  for _ in 0..rng.below(4) {
+    var draft = copy plaza
+    square = at(rng.below(20), rng.below(12))
+    draft.windows.push(Window { square, limit: 30 + rng.below(40) })
+    if draft.fault() is none { plaza = draft }
+  }
+
+  plaza
+}
