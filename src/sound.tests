@@ -1,3 +1,6 @@
+import ./grid
+import ./model { model_loss }
+
 fn loss_from_origin(heading: Heading, east: Int, south: Int) -> Int {
   loss(Point { east: 0, south: 0 }, heading, Point { east, south })
 }
@@ -20,6 +23,30 @@ expect loss_from_origin(:north, 0, -10) == 200
 expect loss_from_origin(:south_west, -10, 10) == 230
 expect loss_from_origin(:north, 0, 0) == 0
 
+// The proofs take `loss` and the table of energies as given, so these two tests try all of both.
+test "every loss on the largest map is the model's, to the nearest tenth" {
+  heading = each(Heading.all)
+  farthest = 2 * grid.max_side - 1
+  for east in -farthest..=farthest {
+    for south in -farthest..=farthest {
+      tenths =
+        loss(Point { east: 7, south: 3 }, heading, Point { east: 7 + east, south: 3 + south })
+      expect (F64(tenths) - 10.0 * model_loss(heading, east, south)).abs() <= 0.500_001
+
+      // So even the weakest speaker has a level there.
+      expect 0 <= tenths <= 700
+    }
+  }
+}
+
+test "each tenth of a decibel multiplies the energy by the hundredth root of ten" {
+  var exact = 0.1
+  for level in -400..=max_level {
+    expect (F64(energy(level)) - exact).abs() <= 0.5 + exact * 1e-11
+    exact *= 1.023_292_992_280_754
+  }
+}
+
 test "two equal sounds are 3 dB louder than one, and ten are 10 dB louder" {
   expect level_of(2 * energy(500)) == 531  // 53.01 dB, rounded up
   expect level_of(10 * energy(500)) == 600
@@ -33,6 +60,7 @@ test "a level comes back from its energy, and the least bit more is the next lev
 
 test "a step is 2 dB, and step 0 is silent" {
   expect energy_at(900, 20) == energy(900) and energy_at(900, 1) == energy(520)
+  for step in 1..=20 { expect energy_at(900, step) == energy(500 + 20 * step) }
   expect energy_at(900, 0) == 0
 }
 
