@@ -7,6 +7,8 @@
   standard output. The program doesn't talk to a printer.
 - **The spec gives no figures** for the dial, the direction of sound, margins or limits. README.md
   has the ones that were chosen. They are typical, and weren't measured on a real speaker.
+- **Should two areas be able to touch?** They can be drawn so, but then they always clash, even at
+  a corner: the edge is in both, and both songs can't be the louder there. Leave a square between.
 
 ## Rules that must always hold
 1. In an accepted plan, every group hears its own song above the rest, by its margin, even at its

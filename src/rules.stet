@@ -151,3 +151,47 @@ pub spec fn is_always_disturbed(plaza: Plaza, window: Window) -> Bool {
     if everyone_hears(plaza, dials) { not is_in_peace(plaza, dials, window) }
   }
 }
+
+// **The harm.** Whatever the sums say, in a plan that works no dancer hears another group's song as
+// loud as her own.
+pub proof fn nobody_is_drowned_out(
+  plaza: Plaza,
+  dials: [Step],
+  group: Size,
+  other: Size,
+  point: Point,
+) {
+  require plan_works(plaza, dials) and group < dials.size and other < dials.size and other != group
+  require is_danced_on(plaza.groups[group].area, point)
+
+  claim song(plaza, dials, other, point) < song(plaza, dials, group, point)
+
+  prove leads_by(plaza, dials, group, point, 10 * plaza.groups[group].margin)
+  prove energy(10 * plaza.street_noise) > 0
+  prove song(plaza, dials, group, point) >= din(plaza, dials, group, point)
+  prove music(plaza, dials, point)
+    >= song(plaza, dials, group, point) + song(plaza, dials, other, point)
+}
+
+// Nor is any one speaker over a window's limit.
+pub proof fn no_speaker_disturbs(plaza: Plaza, dials: [Step], group: Size, window: Window) {
+  require plan_works(plaza, dials) and group < dials.size and plaza.windows.has(window)
+
+  claim song(plaza, dials, group, middle(window.square)) <= energy(10 * window.limit)
+}
+
+// A point where two areas touch is in both, and both songs can't be the louder there.
+pub proof fn touching_areas_never_work(plaza: Plaza, one: Size, other: Size, point: Point) {
+  require one < other < plaza.groups.size
+  require is_danced_on(plaza.groups[one].area, point)
+    and is_danced_on(plaza.groups[other].area, point)
+
+  claim has_no_plan(plaza)
+
+  prove every dials: List<Step> { not plan_works(plaza, dials) } by {
+    if plan_works(plaza, dials) {
+      nobody_is_drowned_out(plaza, dials, one, other, point)
+      nobody_is_drowned_out(plaza, dials, other, one, point)
+    }
+  }
+}

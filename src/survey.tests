@@ -26,6 +26,26 @@ test "one group and one window, worked out by hand" {
   }
 }
 
+test "areas that touch clash, even at a corner" {
+  second = each(at(4, 3), at(4, 4))
+  survey = checked_survey(Plaza {
+    groups: [
+      Group {
+        area: Area.between(at(3, 3), at(3, 3)),
+        speaker: Speaker { square: at(2, 2), heading: :south_east },
+        margin: 1,
+      },
+      Group {
+        area: Area.between(second, second),
+        speaker: Speaker { square: at(5, 5), heading: :north_west },
+        margin: 1,
+      },
+    ],
+  })
+
+  expect survey.finding is :clashes([clash]) and clash.groups == [0, 1]
+}
+
 test "the example doesn't work as it's drawn" {
   expect Survey.of(example.plaza()).accepted() is none
 }
