@@ -39,5 +39,6 @@
 - A plaza with no groups isn't printed. `p` replaces the last sheet, but never the plaza's own file.
 - If another run or an editor has changed the file, it isn't overwritten, and the screen says so. A
   plaza that's still unsaved at the end is printed on standard output, as the file would have had it.
+- A file that's deleted while the program runs is saved again at the next change, `p` or quit.
 - The exit code is 1 for a file that can't be read or saved, or if `--print` has nothing to print,
   2 for a wrong option, and 130 after Ctrl-C.

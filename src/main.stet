@@ -39,9 +39,11 @@ type State { app: App, storage: Storage, sheet_path: Path, save_warning: Text = 
 fn autosave(edit state: State) {
   if state.storage.holds(state.app.plaza) { return state.save_warning.clear() }
 
-  if ui.every("save", save_delay) {
-    state.storage.save(state.app.plaza) catch e { state.save_warning = "Not saved: {e}" }
-  }
+  if ui.every("save", save_delay) { save_or_warn(edit state) }
+}
+
+fn save_or_warn(edit state: State) {
+  state.storage.save(state.app.plaza) catch e { state.save_warning = "Not saved: {e}" }
 }
 
 // Returns what to tell the organizer.
@@ -76,6 +78,8 @@ fn run_on_screen(edit state: State) -> ui.Ending {
       view.show(edit draft.app, draft.save_warning)
       autosave(edit draft)
       if replace(edit draft.app.wants_sheet, false) {
+        // The plaza's file has to be there, for `write_sheet` to tell it from the sheet's.
+        save_or_warn(edit draft)
         draft.app.notice = write_sheet(draft) catch e { "Not printed: {e}" }
       }
     })

@@ -111,6 +111,47 @@ test "the sheet never replaces the plaza's file" {
   expect main() == 0 and Storage.open("plaza.json").saved == solved_example()
 }
 
+test "the sheet doesn't take the place of a file that's yet to be saved" {
+  run_as_written()
+  Env.arguments = ["plaza.json", "--example", "--sheet", "./plaza.json"]
+  Stdin.after(0s, "\t\t lllllrrrr \t\t hhhhhRRRR \t\t kkkkrrrr p")
+  Stdin.after(1s, "q")
+  expect main() == 0 and Storage.open("plaza.json").saved == solved_example()
+}
+
+// Runs main, while someone else does something after a second.
+fn main_while(meddle: fn() fails io.Error) -> u8 {
+  (code, _) = tasks.all(
+    () => main(),
+    () => {
+      _ = tasks.sleep(1s)
+      meddle()
+    },
+  )
+
+  code
+}
+
+test "a file that's deleted meanwhile is saved again, and the sheet doesn't take its place" {
+  run_as_written()
+  Env.arguments = ["plaza.json", "--sheet", "./plaza.json"]
+  put_in_file(solved_example())
+  Stdin.after(2s, each("pq", "q"))
+  expect main_while(() => io.remove("plaza.json")) == 0
+  expect Storage.open("plaza.json").saved == solved_example()
+}
+
+test "a file that an editor has changed is left alone, and the sheet can still be printed" {
+  run_as_written()
+  put_in_file(solved_example())
+  Stdin.after(2s, "-p")
+  Stdin.after(3s, "q")
+  expect main_while(() => io.save("plaza.json", "half edited")) == 1
+  expect Fs.files["plaza.json"] == "half edited"
+  expect Stdout.out.contains("Not saved") and Stdout.out.contains(`"street_noise": 49`)
+  expect io.read_text("arrangement.txt").contains("street at 49 dB")
+}
+
 test "--print gives the sheet, or names the conflict" {
   run_as_written()
   Env.arguments = ["plaza.json", "--print"]

@@ -40,7 +40,7 @@ pub fn Storage.holds(self, plaza: Plaza) -> Bool { @saved is some(saved) and sav
 
 // Fails with `changed` if someone else has written the file, rather than erase their work.
 pub fn Storage.save(edit self, plaza: Plaza) {
-  if @holds(plaza) { return }
+  if @holds(plaza) and io.exists(@path) { return }
 
   contents = encode(plaza).into_bytes()
   path = copy @path
