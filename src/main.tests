@@ -94,6 +94,14 @@ test "p writes the sheet for the plaza as it is at that moment" {
   expect main() == 0 and io.read_text("arrangement.txt").contains("street at 49 dB")
 }
 
+test "Ctrl-C drops the move that's in hand, even if it could never be put down" {
+  run_as_written()
+  put_in_file(solved_example())
+  Stdin.after(1s, "\t lllllllll")
+  Stdin.after(3s, "\x03")
+  expect main() == 130 and Storage.open("plaza.json").saved == solved_example()
+}
+
 test "p writes nothing if no setting works" {
   run_as_written()
   put_in_file(example.plaza())

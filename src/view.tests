@@ -1,8 +1,11 @@
 // A Session runs the view with no terminal.
 import ./example { at }
 import ./grid { Area, Extent }
+import ./map
+import ./model { crowded_plaza, roomy_plaza }
 import ./plaza { Plaza, Speaker, Window }
 import ./puzzles { solved_example }
+import ./survey { Survey }
 
 // In these tests' keys, the arrow characters stand for the arrow keys.
 fn play(edit app: App, keys: Str, size: (Int, Int) = (80, 24)) -> Text {
@@ -57,6 +60,99 @@ test "a speaker that's too weak for the street is named" {
   plaza.groups[0].speaker.power = 70
   expect panel_text(screen_after(plaza, ""))
     .contains("A (Fan dance) can't be heard over the street")
+}
+
+fn tenths(figure: Int) -> Text { (F64(figure) / 10.0).to_fixed(1) }
+
+fn letters_of(groups: [Size]) -> Text {
+  var words = ""
+  for at, group in groups {
+    words.add(if at == 0 { "" } else if at == groups.size - 1 { " and " } else { ", " })
+    words.add(letter(group))
+  }
+
+  words
+}
+
+// All that the panel should say, for a plaza whose groups and windows have no names.
+fn expected_panel(survey: Survey) -> Text {
+  plaza = survey.plaza
+  var words: List<Text> = [
+    if survey.accepted() is none { "✗ No setting works" } else { "✓ This plan works" },
+  ]
+  match survey.finding {
+    :clashes(found) => for clash in found {
+      trouble = if clash.groups.size > 1 {
+        "drown each other out"
+      } else {
+        "can't be heard over the street, even at step 20"
+      }
+
+      gap: Text = if clash.shortfall is some(figure) { tenths(figure) } else { "over 30.0" }
+      words.push("{letters_of(clash.groups)} {trouble}: {gap} dB short.")
+    }
+    :setting(setting) => for complaint in setting.complaints {
+      at = complaint.window
+      words.push("Window {at + 1} gets {tenths(setting.window_levels[at])} dB and allows")
+      words.push("{plaza.windows[at].limit}, because of {letters_of(complaint.groups)}.")
+    }
+  }
+
+  words.push("Group Dial Lead Need")
+  for at, group in plaza.groups {
+    figures =
+      survey.setting().map(setting => "{setting.dials[at]} {tenths(setting.worst_spots[at].lead)}")
+    words.push("{letter(at)} {figures else "- -"} {group.margin}")
+  }
+
+  if not plaza.windows.is_empty() { words.push("Window Gets Max") }
+  for at, window in plaza.windows {
+    level = survey.setting().map(setting => tenths(setting.window_levels[at]))
+    words.push("#{at + 1} {level else "-"} {window.limit}")
+  }
+
+  words.join(" ")
+}
+
+test "the panel says just what the survey found" (seed: u64, is_crowded: Bool) {
+  var app = App.new(if is_crowded { crowded_plaza(seed) } else { roomy_plaza(seed) })
+  expect panel_text(play(edit app, "", (80, 40))) == expected_panel(app.survey)
+}
+
+test "the map marks the groups that clash, the worst spots and the disturbed windows" (
+  seed: u64,
+  is_crowded: Bool,
+) {
+  survey = Survey.of(if is_crowded { crowded_plaza(seed) } else { roomy_plaza(seed) })
+  for at, group in survey.plaza.groups {
+    squares = group.area.squares()
+    in_view = squares.filter(square => survey.plaza.item_at(square) == :area(at))
+    marked = in_view.filter(square => not map.tile(survey, square).text.ends_with(" "))
+    match survey.finding {
+      :clashes(found) => {
+        expect marked == if found.any(clash => clash.groups.has(at)) { in_view } else { [] }
+        expect marked.all(square => map.tile(survey, square).text.ends_with("!"))
+      }
+      :setting(setting) => {
+        // The star is on a square that the spot is on, unless a speaker there hides it.
+        spot = setting.worst_spots[at].point
+        near = squares.filter(
+          square => 0 <= spot.east - 2 * square.column <= 2
+            and 0 <= spot.south - 2 * square.row <= 2
+        )
+        expect marked.size == 1
+          or (marked.is_empty() and near.any(square => not in_view.has(square)))
+        expect marked.all(
+          square => near.has(square) and map.tile(survey, square).text.ends_with("*")
+        )
+      }
+    }
+  }
+
+  for at, window in survey.plaza.windows {
+    is_over = survey.setting() is some(setting) and setting.window_levels[at] > 10 * window.limit
+    expect (map.tile(survey, window.square).style.background == :red) == is_over
+  }
 }
 
 test "the status line describes what's under the cursor" {
@@ -218,6 +314,11 @@ test "no keys leave a faulty drawing or an old verdict, and all can be undone" (
 
 test "q doesn't drop what's in hand" {
   expect screen_after(example.plaza(), "\t →q").contains("First put it down")
+}
+
+test "p prints nothing while something is in hand" {
+  app = app_after(solved_example(), each("\t\t p", "\tsp", "gp"))
+  expect not app.wants_sheet and app.notice.starts_with("First put it down")
 }
 
 test "letters move the cursor too, and Shift takes long strides" {
