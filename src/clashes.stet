@@ -116,14 +116,11 @@ pub fn find(puzzle: Puzzle, playing: [Size]) -> List<List<Size>> {
   var clashes = List<List<Size>>(), left = copy playing
   while puzzle.quietest(left) is none {
     decreases left.size
-    invariant are_groups(left, puzzle.groups.size)
     invariant if clashes.is_empty() { left == playing } else { cannot_share(puzzle, playing) }
     invariant every group in playing { is_named(clashes, group) or left.has(group) }
     invariant every clash in clashes {
       every group in clash { not left.has(group) }
     }
-
-    invariant are_apart(clashes)
 
     clash = without_bystanders(puzzle, left)
     prove left.find(clash[0]) is some(at) and clash.has(left[at])
@@ -131,7 +128,6 @@ pub fn find(puzzle: Puzzle, playing: [Size]) -> List<List<Size>> {
     clashes.push(clash)
   }
 
-  prove puzzle.quietest(left) is some(dials) and others_hear(puzzle, playing, clashes, dials)
   clashes
 }
 

@@ -189,6 +189,7 @@ pub proof fn touching_areas_never_work(plaza: Plaza, one: Size, other: Size, poi
   claim has_no_plan(plaza)
 
   prove every dials: List<Step> { not plan_works(plaza, dials) } by {
+    // Each song would have to be louder than the other.
     if plan_works(plaza, dials) {
       nobody_is_drowned_out(plaza, dials, one, other, point)
       nobody_is_drowned_out(plaza, dials, other, one, point)

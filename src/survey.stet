@@ -149,10 +149,6 @@ fn dancing_points(area: Area) -> List<Point> {
   (first, last) = area.corners()
   var points = List<Point>()
   for south in first.south..=last.south {
-    invariant every point: Point {
-      points.has(point) == (is_danced_on(area, point) and point.south < south)
-    }
-
     for east in first.east..=last.east {
       invariant every point: Point {
         points.has(point)
@@ -286,9 +282,7 @@ fn worst_spot(plaza: Plaza, puzzle: Puzzle, group: Size, steps: [Step]) -> Worst
   worst = leads.find_min_by(lead => lead) else panic("an area has at least one square")
   points = dancing_points(plaza.groups[group].area)
   proof same_hearing(plaza, puzzle, steps)
-  prove every point in points { is_danced_on(plaza.groups[group].area, point) } by {
-    prove points.has(point)
-  }
+  prove every point in points { is_danced_on(plaza.groups[group].area, point) }
 
   prove every at, point in points { is_lead(plaza, steps, group, point, leads[at]) } by {
     lead_from_levels(plaza, steps, group, point, puzzle.groups[group].spots[at], leads[at])

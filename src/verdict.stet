@@ -204,7 +204,6 @@ proof fn first_are_loudest(spot: Spot, dials: [Step], ranked: [Size], chosen: [S
     // The loudest is matched with itself if it's chosen, and otherwise with any that is.
     matched = chosen.find(ranked[0]) else 0
     first_are_loudest(spot, dials, ranked[1..], chosen.without(matched), count - 1)
-    sum_without(chosen, matched, group => song_at(spot, dials, group))
   }
 }
 
@@ -220,7 +219,6 @@ pub fn loudest_groups(window: Neighbor, dials: [Step]) -> List<Size> {
   everyone = List.filled_by(dials.size, group => Size(group))
   prove every group in 0..dials.size { everyone[group] == group and everyone.has(group) }
   by_loudness = everyone.sorted_by(group => -energies[group])
-  prove every group in 0..dials.size { by_loudness.has(group) }
   prove is_ranked(window.spot, dials, by_loudness)
 
   var total = 0

@@ -14,11 +14,7 @@ proof fn more_relief_is_easier(puzzle: Puzzle, groups: [Size], less: Relief, mor
 proof fn relief_only_helps(puzzle: Puzzle, groups: [Size]) {
   require can_be_eased(puzzle, groups) and cannot_share(puzzle, groups)
 
-  claim not would_share(puzzle, groups, 0) by {
-    prove every dials: List<Step> {
-      would_hear(puzzle, groups, 0, dials) == all_hear(puzzle, groups, dials)
-    }
-  }
+  claim not would_share(puzzle, groups, 0)
 
   claim every less: Relief {
     every more: Relief {
@@ -76,8 +72,6 @@ proof fn sum_of_chosen(amounts: [Int], groups: [Size]) {
   if groups.last() is some(last) {
     rest = groups[..groups.size - 1]
     sum_of_chosen(amounts, rest)
-    prove not rest.has(last)
-    prove groups == rest + [last]
     sum_differs_at(
       range_list(0, amounts.size),
       last,
@@ -163,7 +157,6 @@ proof fn alone_is_enough(
   dials = range_list(0, puzzle.groups.size)
     .map(speaker => if groups.find(speaker) is some(at) { few[at] } else { Step(0) })
   hear_the_same(eased, puzzle, groups, relief, few, dials)
-  prove would_hear(puzzle, groups, relief, dials)
 }
 
 proof fn eased_is_the_same(
@@ -181,7 +174,6 @@ proof fn eased_is_the_same(
   prove every few: List<Step> {
     if all_hear(eased, everyone, few) { would_share(puzzle, groups, relief) }
   } by {
-    prove every at in 0..groups.size { hears(eased, at, few) } by { prove everyone[at] == at }
     alone_is_enough(eased, puzzle, groups, relief, few)
   }
 
@@ -190,6 +182,5 @@ proof fn eased_is_the_same(
   } by {
     few = groups.map(group => dials[group])
     hear_the_same(eased, puzzle, groups, relief, few, dials)
-    prove all_hear(eased, everyone, few)
   }
 }

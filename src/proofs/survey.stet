@@ -29,10 +29,6 @@ proof fn same_leads(plaza: Plaza, puzzle: Puzzle, steps: [Step], group: Size, le
   } by {
     same_sounds(plaza, point, spots[at], steps)
   }
-
-  prove every point in points { is_danced_on(plaza.groups[group].area, point) } by {
-    prove points.has(point)
-  }
 }
 
 proof fn same_hearing(plaza: Plaza, puzzle: Puzzle, steps: [Step]) {
@@ -96,12 +92,6 @@ proof fn same_complaint(plaza: Plaza, puzzle: Puzzle, steps: [Step], complaint: 
 
   prove every groups: List<Size> {
     verdict.are_enough(neighbor, steps, groups) == rules.are_enough(plaza, steps, window, groups)
-  } by {
-    sum_same(
-      groups,
-      group => verdict.song_at(neighbor.spot, steps, group),
-      group => rules.song(plaza, steps, group, middle(window.square)),
-    )
   }
 }
 
@@ -138,10 +128,6 @@ proof fn same_sharing(plaza: Plaza, puzzle: Puzzle, groups: [Size], relief: Reli
   } by {
     same_relief(plaza, puzzle, groups, relief, steps)
   }
-
-  prove every steps: List<Step> {
-    clashes.would_hear(puzzle, groups, 0, steps) == dials.all_hear(puzzle, groups, steps)
-  }
 }
 
 proof fn same_clash(plaza: Plaza, puzzle: Puzzle, clash: Clash) {
@@ -151,18 +137,10 @@ proof fn same_clash(plaza: Plaza, puzzle: Puzzle, clash: Clash) {
   claim rules.is_clash(plaza, clash.groups)
   claim rules.is_shortfall(plaza, clash.groups, clash.shortfall)
 
-  same_sharing(plaza, puzzle, clash.groups, 0)
   prove every group in clash.groups {
     rules.would_share(plaza, clash.groups.filter(other => other != group), 0)
   } by {
     same_sharing(plaza, puzzle, clash.groups.filter(other => other != group), 0)
-  }
-
-  prove every relief: Relief {
-    clashes.would_share(puzzle, clash.groups, relief)
-      == rules.would_share(plaza, clash.groups, relief)
-  } by {
-    same_sharing(plaza, puzzle, clash.groups, relief)
   }
 }
 
@@ -178,11 +156,6 @@ proof fn order_is_ignored(
   claim are_apart(in_order)
   claim any steps: List<Step> { rules.the_rest_hear(plaza, in_order, steps) }
 
-  permutation_all_pairs(in_order, found, (one, other) => every group in one {
-    not other.has(group)
-  })
-
-  permutation_has_same_items(in_order, found)
   prove every steps: List<Step> {
     if verdict.the_rest_hear(puzzle, found, steps) { rules.the_rest_hear(plaza, in_order, steps) }
   } by {
