@@ -76,6 +76,13 @@ pub spec fn everyone_hears(plaza: Plaza, dials: [Step]) -> Bool {
     and every group in 0..dials.size { group_hears(plaza, dials, group) }
 }
 
+// Every group hears at these dials, and at no others that have any dial lower.
+pub spec fn is_quietest_heard(plaza: Plaza, dials: [Step]) -> Bool {
+  everyone_hears(plaza, dials) and every other: List<Step> {
+    if everyone_hears(plaza, other) { is_no_louder(dials, other) }
+  }
+}
+
 pub spec fn is_in_peace(plaza: Plaza, dials: [Step], window: Window) -> Bool {
   music(plaza, dials, middle(window.square)) <= energy(10 * window.limit)
 }

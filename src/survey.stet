@@ -39,9 +39,10 @@ pub type Survey { pub readonly plaza: Plaza, pub readonly finding: Finding }
   // **The groups that are named really clash,** by as much as is shown, and the others can all
   // hear.
   claim if @finding is :clashes(found) { are_the_clashes(@plaza, found) }
-  // **The windows that are named really are disturbed,** and the others aren't.
+  // **The windows that are named really are disturbed,** even at the quietest dials that let
+  // everyone hear, and the others aren't.
   claim if @finding is :setting(setting) {
-    rules.everyone_hears(@plaza, setting.dials)
+    rules.is_quietest_heard(@plaza, setting.dials)
       and are_the_complaints(@plaza, setting.dials, setting.complaints)
   }
   // **The figures are right,** and rounded to the safe side.
@@ -96,6 +97,7 @@ spec fn are_the_clashes(plaza: Plaza, found: [Clash]) -> Bool {
 }
 
 pub fn Survey.of(take plaza: Plaza) -> Survey {
+  claim terminates
   claim result.plaza == plaza
 
   puzzle = puzzle_for(plaza)

@@ -117,6 +117,13 @@ pub fn decide(puzzle: Puzzle) -> Verdict {
     if works(puzzle, other) { result is :accepted(dials) and is_no_louder(dials, other) }
   }
 
+  // Even if a window is disturbed, no dial is higher than the groups need.
+  claim if result is :accepted(dials) | :too_loud(dials, _) {
+    every other: List<Step> {
+      if everyone_hears(puzzle, other) { is_no_louder(dials, other) }
+    }
+  }
+
   // **No window is blamed for nothing.** Any dials that let everyone hear disturb each one that's
   // named, and the others are content at the quietest such dials.
   claim if result is :too_loud(dials, windows) {
