@@ -31,6 +31,7 @@
   `q` are refused, and Ctrl-C drops that one move.
 - A song that's exactly on its margin, or a window that's exactly on its limit, passes. Leads are
   shown rounded down and window levels rounded up, so a figure never looks better than its verdict.
+- A speaker that stands on a worst spot's square hides its `*`. The sheet still gives the place.
 - Street noise counts against the dancers, but not toward a window's limit.
 - Windows aren't judged while groups clash, since there are no dials to judge them by.
 - The clashes that are listed have no group in common, so mending one can bring out another.

@@ -58,25 +58,52 @@ the same for B with ← five times, and for C with ↑ four times. Then press `p
 - All the songs together may not pass a window's *limit* (55 dB, from 30 to 80).
 
 ## What's proved, and what's tested
-Given each speaker's level at each spot and window, these are proved (src/verdict.stet):
-- An accepted plan meets every group's margin at every spot, and every window's limit. No group then
-  hears another song louder than its own, and no one speaker is over a window's limit.
+These are proved of every drawing. src/rules.stet says what they mean, in terms of the drawn areas,
+speakers and windows, and the claims are on `Survey` in src/survey.stet.
+- An accepted plan meets every group's margin at every meter of its area, and every window's limit.
+  No dancer then hears another song as loud as her own, and no one speaker is over a window's limit.
 - If any setting works, the plan is accepted, and no setting that works has any dial lower.
 - Groups that are named together can't all hear at any setting, and without any one of them the rest
-  could.
-- A window that's named is over its limit at every setting that lets all the groups hear.
+  could. No group is in two clashes, and the groups that are in none can all hear.
+- "dB short" is the least that a clash's margins could be lowered by, in tenths, up to 30 dB.
+- If the groups can all hear, the windows that are named are just those that the quietest dials
+  disturb, and any other dials that let them hear would too. The groups that are named for a window
+  put it over its limit by themselves, and no fewer groups would.
+- A group's worst spot is in its area, and its lead is the lowest anywhere there, rounded down. A
+  window's level is that of all the music together, rounded up.
+- The search always ends.
 
-The proofs use a table of the energy at each level. Its values are only tested, and so is working out
-the levels from the drawing, which is compared with a separate model in floats. Also only tested are
-the figures that are shown (leads, window levels, how far short a clash is, and which groups a window
-hears most), the keys, the screen, the sheet, undo, and saving, with a failing disk and two runs at
-once. A drawing is checked for overlaps and ranges whenever it's loaded or changed.
+These are proved of what's done with the verdict (src/results.stet, sheet.stet, main.stet, app.stet):
+- The panel's headline is "This plan works" if a setting works, and "No setting works" if none does.
+- There's a sheet just when a setting works and there's a group. Its table of speakers is made from
+  the quietest dials. `p` and `--print` write no other text as the arrangement.
+- With nothing in hand, the verdict is for the drawing that's to be saved. That drawing has passed
+  the check for overlaps and edges that loading makes, even after an undo or a redo.
+
+**Where the proofs stop.** They take the loss with distance and direction, the size of a step and the
+table of energies as given (src/sound.stet). Those are only tested, though at every place on the
+largest map, every step and every level. The proofs rely on the library's own claims, such as those
+about sorting, and they don't rule out a panic.
+
+**Only tested:**
+- Turning the figures into text, the sentences about conflicts, the map and its sound view, and the
+  rest of the sheet.
+- The keys, what each edit does, undo, and that the verdict follows what's in hand.
+- That the check for overlaps and edges refuses the right drawings.
+- Saving, with a failing disk, two runs at once, and a file that's edited or deleted meanwhile, and
+  that the sheet doesn't replace that file.
+
+Whole surveys of generated plazas, both roomy and crowded, are also compared with a separate model in
+floats (src/model.tests). That covers dials, refusals, clashes, shortfalls, worst spots and windows.
+
+**Checked at run time:** a file's ranges and layout when it's loaded, and the layout at each change.
 
 ## The code
 | In src/ | What it has |
 |-|-|
 | sound, dials, clashes, verdict | The model, and the proved search for a setting |
 | grid, plaza, example, survey | The drawing, and measuring it |
+| rules, proofs/ | What the claims about a drawing mean, and lemmas. None of it runs |
 | app, keys | Editing |
 | view, map, results, help, wording, sheet | The screen and the printed sheet |
 | storage, main | The file and the command line |
