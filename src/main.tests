@@ -1,4 +1,5 @@
 // These tests run the real main on a fake terminal. Time is simulated, so waiting takes no time.
+import file_details
 import sockets { FakeSignals }
 import system { FakeDisk, FakeEnv, FakeLog, FakeStdin, FakeStdout }
 import tasks
@@ -158,6 +159,33 @@ test "a file that an editor has changed is left alone, and the sheet can still b
   expect Fs.files["plaza.json"] == "half edited"
   expect Stdout.out.contains("Not saved") and Stdout.out.contains(`"street_noise": 49`)
   expect io.read_text("arrangement.txt").contains("street at 49 dB")
+}
+
+test "a drawing that an editor has written over isn't lost at quit" {
+  run_as_written()
+  put_in_file(solved_example())
+  Stdin.after(100ms, "-")
+  Stdin.after(2s, "q")
+  expect main_while(() => put_in_file(solved_example())) == 1
+  expect Stdout.out.contains(`"street_noise": 49`)
+}
+
+test "a file that's deleted behind a link is saved again" {
+  run_as_written()
+  io.save("real.json", storage.encode(solved_example()))
+  file_details.make_symlink("real.json", "plaza.json")
+  Stdin.after(2s, "q")
+  expect main_while(() => io.remove("real.json")) == 0
+  expect Storage.open("real.json").saved == solved_example()
+}
+
+test "the screen says so if a deleted file can't be saved again" {
+  run_as_written()
+  Env.arguments = ["stick/plaza.json"]
+  Fs.write_file("stick/plaza.json", storage.encode(solved_example()))
+  Stdin.after(2s, "p")
+  Stdin.after(3s, "q")
+  expect main_while(() => io.remove_tree("stick")) == 1 and Stdout.out.contains("Not saved")
 }
 
 test "--print gives the sheet, or names the conflict" {
