@@ -4,6 +4,7 @@ import sockets { FakeSignals }
 import system { FakeDisk, FakeEnv, FakeLog, FakeStdin, FakeStdout }
 import tasks
 import unix { FakeStderr, FakeTerminal }
+import extra/tui
 import ./puzzles { solved_example }
 
 with Env = FakeEnv { vars: Map(), arguments: ["plaza.json"] },
@@ -186,6 +187,108 @@ test "the screen says so if a deleted file can't be saved again" {
   Stdin.after(2s, "p")
   Stdin.after(3s, "q")
   expect main_while(() => io.remove_tree("stick")) == 1 and Stdout.out.contains("Not saved")
+}
+
+// Something that happens during a run, and the key that she presses for it, if any.
+table Event | key: Str {
+  change    | "-"
+  undo      | "u"
+  print     | "p"
+  delete    | ""
+  replace   | ""
+  spoil     | ""
+  fill_disk | ""
+  free_disk | ""
+}
+
+type Events = List<Event> where it.size <= 10
+
+fn screen_text() -> Text {
+  var screen = tui.Pane.new(80, 24, 0)
+  _ = screen.push(Stdout.out)
+  screen.frame(0).text()
+}
+
+// Each change lowers the street noise.
+fn drawing_after(changes: Int) -> Text {
+  storage.encode(Plaza { ..solved_example(), street_noise: 50 - changes })
+}
+
+fn real_file_has(contents: Str) -> Bool {
+  Fs.files.get("real.json") is some(found) and found == contents
+}
+
+// What has been done to a run and to its file, real.json.
+type History { changes: Int = 0, others_work: Text? = none, is_disk_full: Bool = false }
+
+// Returns whether the event is one that should make the program save.
+fn History.add(edit self, event: Event) -> Bool {
+  match event {
+    :change => {
+      @changes += 1
+      return true
+    }
+    :undo => {
+      if @changes == 0 { return false }
+      @changes -= 1
+      return true
+    }
+    :print => return true
+    :delete => {
+      io.remove("real.json")
+      @others_work = none
+    }
+    :replace | :spoil => {
+      contents: Text = if event is :spoil { "half edited" } else { storage.encode(Plaza {}) }
+      Fs.write_file("real.json", contents)
+      @others_work = contents
+    }
+    :fill_disk | :free_disk => {
+      @is_disk_full = event is :fill_disk
+      Fs.free_bytes = if @is_disk_full { 0 } else { 1_000_000 }
+    }
+  }
+
+  false
+}
+
+test "whatever happens to the file, the drawing is in it or she's told that it isn't" (
+  events: Events,
+  is_link: Bool,
+) {
+  run_as_written()
+  io.save("real.json", drawing_after(0))
+  if is_link { file_details.make_symlink("real.json", "link.json") }
+  Env.arguments = [if is_link { "link.json" } else { "real.json" }]
+  for at, event in events {
+    if not event.key.is_empty() { Stdin.after(1s * (at + 1), event.key) }
+  }
+
+  Stdin.after(1s * (events.size + 1), "q")
+  (code, history) = tasks.all(
+    () => main(),
+    () => {
+      var so_far = History {}
+      _ = tasks.sleep(500ms)
+      for event in events {
+        should_save = so_far.add(event)
+        _ = tasks.sleep(1s)
+        if should_save {
+          expect screen_text().contains("Not saved") != real_file_has(drawing_after(so_far.changes))
+        }
+      }
+
+      so_far
+    },
+  )
+
+  drawing = drawing_after(history.changes)
+  expect if real_file_has(drawing) { code == 0 } else { code == 1 and Stdout.out.contains(drawing) }
+  if history.others_work is some(contents) {
+    expect real_file_has(contents)
+  } else if not history.is_disk_full {
+    expect code == 0
+  }
 }
 
 test "--print gives the sheet, or names the conflict" {
