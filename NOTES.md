@@ -38,8 +38,9 @@
 - "2.3 dB short" is how much lower the margins of all those groups would have to be for them to hear.
 - A window's conflict names the fewest groups whose music is over its limit by itself.
 - A plaza with no groups isn't printed. `p` replaces the last sheet, but never the plaza's own file.
-- If another run or an editor has changed the file, it isn't overwritten, and the screen says so. A
-  plaza that's still unsaved at the end is printed on standard output, as the file would have had it.
-- A file that's deleted while the program runs is saved again at the next change, `p` or quit.
+- The file is looked at with each change, at `p` and at quit. If it's been deleted, it's saved again.
+  If another run or an editor has changed it, it isn't overwritten, and the screen says so.
+- A plaza that isn't in its file at the end is printed on standard output, as the file would have had
+  it. That goes for a run that changed nothing too.
 - The exit code is 1 for a file that can't be read or saved, or if `--print` has nothing to print,
   2 for a wrong option, and 130 after Ctrl-C.

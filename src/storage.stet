@@ -6,7 +6,7 @@ import ./plaza { Plaza }
 
 pub type Storage {
   pub readonly path: Path,
-  // The plaza that the file is known to hold, if any.
+  // The plaza that the file held when this run last looked, if that's known.
   pub readonly saved: Plaza?,
   // What this run has read or written, and so may replace. A save that fails may still have been
   // written, so there can be several.
@@ -43,22 +43,32 @@ pub fn Storage.save(edit self, plaza: Plaza) {
   // The screen's warning goes by `holds`, so a save that fails is never taken for done.
   claim @holds(plaza) == succeeds
 
-  if @holds(plaza) and io.exists(@path) { return }
+  // The file may have been changed or deleted since it was last seen.
+  if @holds(plaza) {
+    if is_in_file(plaza, @path) { return }
+    @saved = none
+  }
 
   contents = encode(plaza).into_bytes()
   path = copy @path
   io.update(path, wait: 1s, found => {
+    @saved = none
     if found is some(bytes) and not @own_contents.any(own => own == bytes) {
       fail io.error(path, :changed)
     }
 
-    @saved = none
     @own_contents.push_unique(contents)
     contents
   })
 
   @saved = plaza
   @own_contents = [contents]
+}
+
+// If the file can't be read, the save that follows finds out why.
+fn is_in_file(plaza: Plaza, path: Path) -> Bool {
+  file = Storage.open(path) catch _ { return false }
+  file.holds(plaza)
 }
 
 pub fn encode(plaza: Plaza) -> Text { json.pretty(json.encode(plaza)) + "\n" }
