@@ -189,6 +189,26 @@ test "the screen says so if a deleted file can't be saved again" {
   expect main_while(() => io.remove_tree("stick")) == 1 and Stdout.out.contains("Not saved")
 }
 
+fn screen_text() -> Text {
+  var screen = tui.Pane.new(80, 24, 0)
+  _ = screen.push(Stdout.out)
+  screen.frame(0).text()
+}
+
+test "the warning goes when a later try saves the plaza, without waiting for a key" {
+  run_as_written()
+  Env.arguments = ["stick/plaza.json"]
+  Stdin.after(3s, "q")
+  code = main_while(() => {
+    expect screen_text().contains("Not saved")
+    io.make_folders("stick")
+    _ = tasks.sleep(1s)
+    expect io.exists("stick/plaza.json") and not screen_text().contains("Not saved")
+  })
+
+  expect code == 0
+}
+
 // Something that happens during a run, and the key that she presses for it, if any.
 table Event | key: Str {
   change    | "-"
@@ -202,12 +222,6 @@ table Event | key: Str {
 }
 
 type Events = List<Event> where it.size <= 10
-
-fn screen_text() -> Text {
-  var screen = tui.Pane.new(80, 24, 0)
-  _ = screen.push(Stdout.out)
-  screen.frame(0).text()
-}
 
 // Each change lowers the street noise.
 fn drawing_after(changes: Int) -> Text {
