@@ -75,8 +75,9 @@ fn run_on_screen(edit state: State) -> ui.Ending {
   (ending, received) = terminal.full_screen(time_to_stop, screen => with ScreenIo = screen.io() {
     options = ui.Options { uses_mouse: false, uses_alt: false }
     ui.run(edit state, options, (edit draft, edit provider) => with ui.View = edit provider {
-      view.show(edit draft.app, draft.save_warning)
+      // This may clear the warning, so it comes before that's drawn.
       autosave(edit draft)
+      view.show(edit draft.app, draft.save_warning)
       if replace(edit draft.app.wants_sheet, false) {
         // The plaza's file has to be there, for `write_sheet` to tell it from the sheet's.
         save_or_warn(edit draft)
