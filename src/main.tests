@@ -5,6 +5,7 @@ import system { FakeDisk, FakeEnv, FakeLog, FakeStdin, FakeStdout }
 import tasks
 import unix { FakeStderr, FakeTerminal }
 import extra/tui
+import ./plaza { Window }
 import ./puzzles { solved_example }
 
 with Env = FakeEnv { vars: Map(), arguments: ["plaza.json"] },
@@ -149,6 +150,30 @@ test "a file that's deleted meanwhile is saved again, and the sheet doesn't take
   Stdin.after(2s, each("pq", "q"))
   expect main_while(() => io.remove("plaza.json")) == 0
   expect Storage.open("plaza.json").saved == solved_example()
+}
+
+// Its file is larger than its sheet, so a disk can have room for the sheet alone.
+fn plaza_with_many_windows() -> Plaza {
+  var drawn = solved_example()
+  for column in 0..20 {
+    drawn.windows.push(Window { square: example.at(column, 18), limit: 80 })
+  }
+
+  drawn
+}
+
+fn leave_room_only_for_a_sheet() {
+  Fs.max_file_size = storage.encode(plaza_with_many_windows()).size - 1
+}
+
+test "the sheet doesn't take the place of a deleted file that can't be saved again" {
+  run_as_written()
+  Env.arguments = ["plaza.json", "--sheet", "./plaza.json"]
+  put_in_file(plaza_with_many_windows())
+  leave_room_only_for_a_sheet()
+  Stdin.after(2s, "p")
+  Stdin.after(3s, "q")
+  expect main_while(() => io.remove("plaza.json")) == 1 and not io.exists("plaza.json")
 }
 
 test "a file that an editor has changed is left alone, and the sheet can still be printed" {
