@@ -176,6 +176,32 @@ test "the sheet doesn't take the place of a deleted file that can't be saved aga
   expect main_while(() => io.remove("plaza.json")) == 1 and not io.exists("plaza.json")
 }
 
+test "p writes the sheet just when it has a file of its own, whatever the two are called" {
+  run_as_written()
+  Fs.ignores_case = true
+  put_in_file(plaza_with_many_windows())
+  file_details.make_symlink("plaza.json", "link")
+  file_details.make_symlink(".", "this")
+  (file, sheet_name) = each(
+    ("plaza.json", "plaza.json"),
+    ("plaza.json", "this/plaza.json"),
+    ("plaza.json", "Plaza.JSON"),
+    ("plaza.json", "link"),
+    ("link", "plaza.json"),
+    ("plaza.json", "sheet.txt"),
+  )
+
+  Env.arguments = [file, "--sheet", sheet_name]
+  if each(false, true) { leave_room_only_for_a_sheet() }
+  is_deleted = each(false, true)
+  Stdin.after(2s, "p")
+  Stdin.after(3s, "q")
+  code = main_while(() => if is_deleted { io.remove("plaza.json") })
+  expect Storage.open("plaza.json").holds(plaza_with_many_windows()) == (code == 0)
+  expect Stdout.out.contains("ready to print") == (sheet_name == "sheet.txt")
+  expect io.exists("sheet.txt") == (sheet_name == "sheet.txt")
+}
+
 test "a file that an editor has changed is left alone, and the sheet can still be printed" {
   run_as_written()
   put_in_file(solved_example())
