@@ -38,6 +38,8 @@
 - "2.3 dB short" is how much lower the margins of all those groups would have to be for them to hear.
 - A window's conflict names the fewest groups whose music is over its limit by itself.
 - A plaza with no groups isn't printed. `p` replaces the last sheet, but never the plaza's own file.
+  If both files are missing and the plaza can't be saved, `p` is refused when they have the same
+  name or either is a link.
 - The file is looked at with each change, at `p` and at quit. If it's been deleted, it's saved again.
   If another run or an editor has changed it, it isn't overwritten, and the screen says so.
 - A plaza that isn't in its file at the end is printed on standard output, as the file would have had

@@ -5,6 +5,7 @@ import cli
 import io
 import screen_io { ScreenIo }
 import terminal
+import unicode
 import extra/term_ui as ui
 import ./app { App }
 import ./example
@@ -55,9 +56,10 @@ fn write_sheet(state: State) -> Text {
       and contents == text.bytes
   }
 
-  // The sheet isn't written to a path that was found to be the plaza's own file.
+  // The sheet isn't written to a path that was found to be, or could become, the plaza's own file.
   claim before io.save(path, _, _) {
     last io.is_same_file(path, state.storage.path) returned false
+      and last could_become_one_file(path, state.storage.path) returned false
   }
 
   survey = state.app.survey
@@ -66,8 +68,25 @@ fn write_sheet(state: State) -> Text {
     return "Not printed: the sheet would replace the plaza's own file."
   }
 
+  if could_become_one_file(state.sheet_path, state.storage.path) {
+    return "Not printed: the sheet could take the place of the plaza's missing file."
+  }
+
   io.save(state.sheet_path, text)
   "The arrangement is in {state.sheet_path.display()}, ready to print."
+}
+
+// `io.is_same_file` can't compare two files that are both missing. They may be one if their names
+// match, as a disk that ignores case sees them, or if either is a link that leads nowhere yet.
+fn could_become_one_file(first: Path, second: Path) -> Bool {
+  if io.stat(first) is not none or io.stat(second) is not none { return false }
+
+  io.exists(first) or io.exists(second) or file_name_key(first) == file_name_key(second)
+}
+
+fn file_name_key(path: Path) -> Text {
+  whole = path.display()
+  unicode.name_key(whole.cut_last('/').1 else whole)
 }
 
 // Takes over the terminal, runs the view until it ends, and then puts the terminal back.
@@ -79,7 +98,7 @@ fn run_on_screen(edit state: State) -> ui.Ending {
       autosave(edit draft)
       view.show(edit draft.app, draft.save_warning)
       if replace(edit draft.app.wants_sheet, false) {
-        // The plaza's file has to be there, for `write_sheet` to tell it from the sheet's.
+        // This puts back a file that's missing, or warns that the file isn't what's printed.
         save_or_warn(edit draft)
         draft.app.notice = write_sheet(draft) catch e { "Not printed: {e}" }
       }
