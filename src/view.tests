@@ -162,6 +162,12 @@ test "the status line describes what's under the cursor" {
   expect screen_after(example.plaza(), "↓↓↓↓↓↓←").contains("facing north, power 100 dB")
 }
 
+test "a long name doesn't hide the speaker's power" {
+  var plaza = example.plaza()
+  plaza.groups[0].name = "Morning tai chi club"
+  expect screen_after(plaza, "\t\tr+").contains("facing south-east, power 101 dB")
+}
+
 test "a screen of any size can be drawn" (columns: u8, rows: u8) {
   var app = App.new(example.plaza())
   _ = play(edit app, "", (Int(columns), Int(rows)))
