@@ -3,7 +3,7 @@ import ./example { at }
 import ./grid { Area, Extent }
 import ./map
 import ./model { crowded_plaza, roomy_plaza }
-import ./plaza { Plaza, Speaker, Window }
+import ./plaza { Name, Plaza, Speaker, Window }
 import ./puzzles { solved_example }
 import ./survey { Survey }
 
@@ -166,6 +166,32 @@ test "a long name doesn't hide the speaker's power" {
   var plaza = example.plaza()
   plaza.groups[0].name = "Morning tai chi club"
   expect screen_after(plaza, "\t\tr+").contains("facing south-east, power 101 dB")
+}
+
+test "whatever the names are, each number that she can set is on the status line" (name: Name) {
+  var plaza = example.plaza()
+  plaza.groups[0].name = name
+  plaza.windows[3].name = name
+  (keys, start, figures) = each(
+    ("\t", "Group A", ", 8 × 8 m, margin 6 dB "),
+    ("\t\tr", "Speaker A", ", facing south-east, power 100 dB "),
+    ("\x1b[Z", "Window 4", ", limit 55 dB "),
+  )
+
+  status = screen_after(plaza, keys).lines()[21]
+  expect status.starts_with(start) and status.contains(figures) and status.ends_with(" m south")
+}
+
+test "however long a path is, a message about it is shown to its end" (folders: u8) {
+  message = "Not done: {"folder/".repeat(folders % 50)}file: why"
+  var app = App.new(example.plaza()), session = ui.Session.new((80, 24))
+  is_warning = each(false, true)
+  if not is_warning { app.notice = message }
+  frame = session.render((edit provider) => with ui.View = edit provider {
+    show(edit app, if is_warning { message } else { "" })
+  })
+
+  expect frame.text().contains("why")
 }
 
 test "a screen of any size can be drawn" (columns: u8, rows: u8) {
