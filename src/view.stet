@@ -28,7 +28,7 @@ pub fn show(edit app: App, save_warning: Str = "") {
   })
 
   if not save_warning.is_empty() {
-    ui.label(save_warning, style: Style { color: :red, bold: true })
+    ui.text(save_warning, style: Style { color: :red, bold: true })
   }
 
   status_line(app)
@@ -50,11 +50,14 @@ fn name_dialog(edit app: App, item: Item) {
 
 fn status_line(app: App) {
   if not app.notice.is_empty() {
-    return ui.label(app.notice, style: Style { color: :yellow, bold: true })
+    return ui.text(app.notice, style: Style { color: :yellow, bold: true })
   }
 
   ui.row(gap: 1, () => {
-    ui.label(wording.describe(app.survey.plaza, app.selected()), width: :fill)
+    ui.with_size(height: :fixed(1), (columns, _) => {
+      ui.label(wording.describe(app.survey.plaza, app.selected(), columns))
+    })
+
     ui.label(app.cursor.center().words(), style: Style { dim: true })
   })
 }

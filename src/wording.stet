@@ -1,4 +1,5 @@
 // The sentences that explain a survey.
+import unicode
 import ./clashes { max_shortfall }
 import ./plaza { Item, Plaza, letter }
 import ./sound { in_decibels, top_step }
@@ -53,19 +54,28 @@ fn clash_sentence(plaza: Plaza, clash: Clash) -> Text {
   "{group_list(plaza, clash.groups)} {trouble}: {gap} dB short."
 }
 
-// What's under the cursor, and the numbers that the organizer set for it.
-pub fn describe(plaza: Plaza, item: Item?) -> Text {
-  found = item else return "Open ground, street noise {plaza.street_noise} dB"
+// What's under the cursor, and the numbers that the organizer set for it. If that's wider than
+// `columns`, it's the name that's cut.
+pub fn describe(plaza: Plaza, item: Item?, columns: Size) -> Text {
+  (title, figures) = title_and_figures(plaza, item)
+  unicode.truncate(title, columns - unicode.display_width(", {figures}")) + ", {figures}"
+}
+
+fn title_and_figures(plaza: Plaza, item: Item?) -> (Text, Text) {
+  found = item else return ("Open ground", "street noise {plaza.street_noise} dB")
   match found {
     :area(group) => {
       (first, last) = plaza.groups[group].area.corners()
-      "Group {group_title(plaza, group)}, {last.east - first.east} × {last.south - first.south} m, "
-        + "margin {plaza.groups[group].margin} dB"
+      size = "{last.east - first.east} × {last.south - first.south} m"
+      ("Group {group_title(plaza, group)}", "{size}, margin {plaza.groups[group].margin} dB")
     }
     :speaker(group) => {
       speaker = plaza.groups[group].speaker
-      "Speaker {group_title(plaza, group)}, facing {speaker.heading.title}, power {speaker.power} dB"
+      (
+        "Speaker {group_title(plaza, group)}",
+        "facing {speaker.heading.title}, power {speaker.power} dB",
+      )
     }
-    :window(index) => "{window_title(plaza, index)}, limit {plaza.windows[index].limit} dB"
+    :window(index) => (window_title(plaza, index), "limit {plaza.windows[index].limit} dB")
   }
 }
