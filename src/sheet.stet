@@ -14,6 +14,7 @@ const ruler_width = 4
 // There's a sheet only for an accepted plan that has a group in it.
 pub fn of(survey: Survey) -> Text? {
   claim (result is none) == (has_no_plan(survey.plaza) or survey.plaza.groups.is_empty())
+  claim result is none or speakers_table called
   claim before speakers_table(drawn, setting) {
     drawn == survey.plaza and is_quietest_plan(drawn, setting.dials)
   }

@@ -40,6 +40,9 @@ pub fn Storage.holds(self, plaza: Plaza) -> Bool { @saved is some(saved) and sav
 
 // Fails with `changed` if someone else has written the file, rather than erase their work.
 pub fn Storage.save(edit self, plaza: Plaza) {
+  // A drawing with something in hand may have an overlap, and then couldn't be loaded again.
+  proved require plaza.fault() is none
+
   // The screen's warning goes by `holds`, so a save that fails is never taken for done.
   claim @holds(plaza) == succeeds
 
