@@ -51,7 +51,8 @@ the same for B with ← five times, and for C with ↑ four times. Then press `p
 - A dial has 20 steps of 2 dB. A speaker's *power* is its level 1 m ahead at step 20 (100 dB at
   first, from 70 to 110).
 - Sound loses 20 log₁₀(meters) dB with distance, and 6 (1 − cos angle) dB with direction: 6 dB at the
-  side and 12 dB behind. The loss is rounded to 0.1 dB. There are no walls, echoes or heights.
+  side and 12 dB behind. The loss is rounded to 0.1 dB. Anyone nearer than 1 m is as if 1 m ahead.
+  There are no walls, echoes or heights.
 - Sounds combine by adding their energies.
 - A group's song has to be its *margin* (6 dB, from 1 to 20) above all the other songs and the street
   noise (50 dB, from 30 to 80) together. That's checked at every meter of its area, edges included.
@@ -61,7 +62,8 @@ the same for B with ← five times, and for C with ↑ four times. Then press `p
 These are proved of every drawing. src/rules.stet says what they mean, in terms of the drawn areas,
 speakers and windows, and the claims are on `Survey` in src/survey.stet.
 - An accepted plan meets every group's margin at every meter of its area, and every window's limit.
-  No dancer then hears another song as loud as her own, and no one speaker is over a window's limit.
+  At none of those points is another song as loud as the group's own, and no one speaker is over a window's
+  limit.
 - If any setting works, the plan is accepted, and no setting that works has any dial lower.
 - Groups that are named together can't all hear at any setting, and without any one of them the rest
   could. No group is in two clashes, and the groups that are in none can all hear.
@@ -69,29 +71,33 @@ speakers and windows, and the claims are on `Survey` in src/survey.stet.
 - If the groups can all hear, the windows that are named are just those that the quietest dials
   disturb, and any other dials that let them hear would too. The groups that are named for a window
   put it over its limit by themselves, and no fewer groups would.
-- A group's worst spot is in its area, and its lead is the lowest anywhere there, rounded down. A
-  window's level is that of all the music together, rounded up.
+- A group's worst spot is in its area, and its lead is the lowest at any meter of it, rounded down.
+  A window's level is that of all the music together, rounded up.
 - The search always ends.
 
-These are proved of what's done with the verdict (src/results.stet, sheet.stet, main.stet, app.stet):
-- The panel's headline is "This plan works" if a setting works, and "No setting works" if none does.
+These are proved of what's done with the verdict (src/results.stet, sheet.stet, main.stet, app.stet
+and storage.stet):
+- Once there's a group, the panel's headline is "This plan works" if a setting works, and "No setting
+  works" if none does.
 - There's a sheet just when a setting works and there's a group. Its table of speakers is made from
   the quietest dials. `p` and `--print` write no other text as the arrangement.
-- With nothing in hand, the verdict is for the drawing that's to be saved. That drawing has passed
-  the check for overlaps and edges that loading makes, even after an undo or a redo.
+- With nothing in hand, the verdict is for the drawing that's to be saved. Any drawing that's saved
+  has passed the check for overlaps and edges that loading makes, even after an undo or a redo.
+- A save that fails is never recorded as done.
 
-**Where the proofs stop.** They take the loss with distance and direction, the size of a step and the
-table of energies as given (src/sound.stet). Those are only tested, though at every place on the
-largest map, every step and every level. The proofs rely on the library's own claims, such as those
-about sorting, and they don't rule out a panic.
+**Where the proofs stop.** They say nothing of the ground between the meters, where a lead can be
+lower if another group's speaker is close (see NOTES.md). They take the loss with distance and
+direction, the size of a step and the table of energies as given (src/sound.stet). Those are only
+tested, though at every place on the largest map, every step and every level. The proofs rely on the
+library's own claims, such as those about sorting, and they don't rule out a panic.
 
 **Only tested:**
 - Turning the figures into text, the sentences about conflicts, the map and its sound view, and the
   rest of the sheet.
 - The keys, what each edit does, undo, and that the verdict follows what's in hand.
 - That the check for overlaps and edges refuses the right drawings.
-- Saving, with a failing disk, two runs at once, and a file that's edited or deleted meanwhile, and
-  that the sheet doesn't replace that file.
+- Saving, with a failing disk, two runs at once, and a file that's edited or deleted meanwhile. That
+  covers when the screen warns, and that the sheet doesn't take that file's place.
 
 Whole surveys of generated plazas, both roomy and crowded, are also compared with a separate model in
 floats (src/model.tests). That covers dials, refusals, clashes, shortfalls, worst spots and windows.
