@@ -62,8 +62,8 @@ the same for B with ← five times, and for C with ↑ four times. Then press `p
 These are proved of every drawing. src/rules.stet says what they mean, in terms of the drawn areas,
 speakers and windows, and the claims are on `Survey` in src/survey.stet.
 - An accepted plan meets every group's margin at every meter of its area, and every window's limit.
-  At none of those points is another song as loud as the group's own, and no one speaker is over a window's
-  limit.
+  At none of those points is another song as loud as the group's own, and no one speaker is over a
+  window's limit.
 - If any setting works, the plan is accepted, and no setting that works has any dial lower.
 - Groups that are named together can't all hear at any setting, and without any one of them the rest
   could. No group is in two clashes, and the groups that are in none can all hear.
