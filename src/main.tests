@@ -6,7 +6,7 @@ import tasks
 import unix { FakeStderr, FakeTerminal }
 import extra/tui
 import ./plaza { Window }
-import ./puzzles { solved_example }
+import ./puzzles { solved_example, speaker_among_dancers, speaker_in_row }
 
 with Env = FakeEnv { vars: Map(), arguments: ["plaza.json"] },
   Fs, Disk, FileInfo, FileControl = FakeDisk.new(),
@@ -368,4 +368,16 @@ test "--print gives the sheet, or names the conflict" {
 
   put_in_file(solved_example())
   expect main() == 0 and Stdout.out.starts_with("SHARING THE DANCE PLAZA")
+}
+
+test "--print refuses a speaker that's in another group's area, beside it or at its corner" {
+  run_as_written()
+  Env.arguments = ["plaza.json", "--print"]
+  put_in_file(each(speaker_among_dancers(), speaker_in_row(9), speaker_in_row(10)))
+  expect main() == 1 and Stdout.out.is_empty()
+  expect Stderr.bytes == """
+    plaza: groups are too close
+    Speaker B is too close to the area of A. Leave a square between.
+
+    """
 }

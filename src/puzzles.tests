@@ -1,9 +1,9 @@
 // Plazas and small puzzles for tests, and a slow model that tries every setting of their dials.
 import random
 import ./dials { Dancers, Level, Neighbor, Puzzle, Spot }
-import ./example
-import ./grid { Square }
-import ./plaza { Plaza, Speaker }
+import ./example { at }
+import ./grid { Area, Square }
+import ./plaza { Group, Plaza, Speaker }
 import ./sound { Step }
 
 // The example, with its speakers back to back in the middle of the plaza.
@@ -13,6 +13,45 @@ pub fn solved_example() -> Plaza {
   solved.groups[1].speaker = Speaker { square: Square { column: 13, row: 5 }, heading: :east }
   solved.groups[2].speaker = Speaker { square: Square { column: 10, row: 11 }, heading: :south }
   solved
+}
+
+// B's speaker stands on A's only square. At dials 14 and 10, both groups hear at every meter, but
+// just behind that speaker B's song is the louder.
+pub fn speaker_among_dancers() -> Plaza {
+  Plaza {
+    groups: [
+      Group {
+        area: Area.between(at(8, 8), at(8, 8)),
+        speaker: Speaker { square: at(9, 8), heading: :west },
+        margin: 1,
+      },
+      Group {
+        area: Area.between(at(14, 8), at(14, 8)),
+        speaker: Speaker { square: at(8, 8), heading: :east },
+        margin: 1,
+      },
+    ],
+  }
+}
+
+// B's speaker is in the column beside A's area, which ends at row 9. With the speaker in that row
+// and dials 10 and 7, both groups hear at every meter, but A is 0.6 dB short between two of them.
+pub fn speaker_in_row(row: grid.Coordinate) -> Plaza {
+  Plaza {
+    street_noise: 40,
+    groups: [
+      Group {
+        area: Area.between(at(8, 8), at(8, 9)),
+        speaker: Speaker { square: at(6, 10), heading: :north_east },
+        margin: 1,
+      },
+      Group {
+        area: Area.between(at(5, 15), at(5, 15)),
+        speaker: Speaker { square: at(7, row), heading: :south, power: 99 },
+        margin: 1,
+      },
+    ],
+  }
 }
 
 // Each row is one group's only spot, with each speaker's level there in decibels. The street is at
