@@ -7,18 +7,23 @@ import ./grid { Area, Extent, Heading, Point, Square }
 import ./plaza { Group, Plaza, Speaker, Window }
 import ./sound { Step }
 
-pub fn model_loss(heading: Heading, east: Int, south: Int) -> F64 {
-  (x, y) = (F64(east), F64(-south))
+// Where someone stands, in meters, which needn't be whole.
+pub data Place { east: F64, south: F64 }
+
+pub fn place_of(point: Point) -> Place { Place { east: F64(point.east), south: F64(point.south) } }
+
+pub fn model_loss(heading: Heading, east: F64, south: F64) -> F64 {
+  (x, y) = (east, -south)
   distance = x.hypot(y)
   angle = x.atan2(y) - F64(Int(heading)) * pi / 4.0
-  if distance == 0.0 { 0.0 } else { 20.0 * distance.log10() + 6.0 * (1.0 - angle.cos()) }
+  if distance < 1.0 { 0.0 } else { 20.0 * distance.log10() + 6.0 * (1.0 - angle.cos()) }
 }
 
 fn power_of(decibels: F64) -> F64 { F64(10).pow(decibels / 10.0) }
 
-fn model_power(speaker: Speaker, step: Int, point: Point) -> F64 {
+fn model_power(speaker: Speaker, step: Int, place: Place) -> F64 {
   (east, south) = (2 * speaker.square.column + 1, 2 * speaker.square.row + 1)
-  loss = model_loss(speaker.heading, point.east - east, point.south - south)
+  loss = model_loss(speaker.heading, place.east - F64(east), place.south - F64(south))
   if step == 0 { 0.0 } else { power_of(F64(speaker.power - 2 * (20 - step)) - loss) }
 }
 
@@ -33,10 +38,10 @@ pub fn model_points(area: Area) -> List<Point> {
   points
 }
 
-pub fn model_lead_at(plaza: Plaza, group: Size, steps: [Step], point: Point) -> F64 {
+pub fn model_lead_at(plaza: Plaza, group: Size, steps: [Step], place: Place) -> F64 {
   var song = 0.0, rest = power_of(F64(plaza.street_noise))
   for index, other in plaza.groups {
-    power = model_power(other.speaker, steps[index], point)
+    power = model_power(other.speaker, steps[index], place)
     if index == group { song = power } else { rest += power }
   }
 
@@ -46,7 +51,21 @@ pub fn model_lead_at(plaza: Plaza, group: Size, steps: [Step], point: Point) -> 
 pub fn model_lead(plaza: Plaza, group: Size, steps: [Step]) -> F64 {
   var worst = F64.infinity()
   for point in model_points(plaza.groups[group].area) {
-    worst = min(worst, model_lead_at(plaza, group, steps, point))
+    worst = min(worst, model_lead_at(plaza, group, steps, place_of(point)))
+  }
+
+  worst
+}
+
+// The group's lowest lead at any tenth of a meter of its area.
+pub fn model_fine_lead(plaza: Plaza, group: Size, steps: [Step]) -> F64 {
+  area = plaza.groups[group].area
+  var worst = F64.infinity()
+  for east in 20 * area.north_west.column..=20 * area.south_east.column + 20 {
+    for south in 20 * area.north_west.row..=20 * area.south_east.row + 20 {
+      place = Place { east: F64(east) / 10.0, south: F64(south) / 10.0 }
+      worst = min(worst, model_lead_at(plaza, group, steps, place))
+    }
   }
 
   worst
@@ -54,10 +73,10 @@ pub fn model_lead(plaza: Plaza, group: Size, steps: [Step]) -> F64 {
 
 // The level of just these groups' music, in the middle of a square.
 pub fn model_level(plaza: Plaza, groups: [Size], square: Square, steps: [Step]) -> F64 {
-  point = Point { east: 2 * square.column + 1, south: 2 * square.row + 1 }
+  place = place_of(Point { east: 2 * square.column + 1, south: 2 * square.row + 1 })
   var total = 0.0
   for group in groups {
-    total += model_power(plaza.groups[group].speaker, steps[group], point)
+    total += model_power(plaza.groups[group].speaker, steps[group], place)
   }
 
   10.0 * total.log10()
@@ -141,6 +160,34 @@ pub fn crowded_plaza(seed: u64) -> Plaza {
     var draft = copy plaza
     square = at(rng.below(20), rng.below(12))
     draft.windows.push(Window { square, limit: 30 + rng.below(40) })
+    if draft.fault() is none { plaza = draft }
+  }
+
+  plaza
+}
+
+// Every speaker is in the first group's area or within two squares of it, on any side. The other
+// groups dance some way ahead of theirs, so that a plan often works with little to spare.
+pub fn tight_plaza(seed: u64) -> Plaza {
+  var rng = random.new(seed)
+  (columns, rows) = (1 + rng.below(2), 1 + rng.below(2))
+  var plaza = Plaza { extent: Extent { columns: 22, rows: 22 }, street_noise: 30 + rng.below(30) }
+  for group in 0..2 + rng.below(2) {
+    square = at(8 + rng.below(columns + 4), 8 + rng.below(rows + 4))
+    heading = Heading.all[rng.below(8)]
+    reach = 3 + rng.below(5)
+    ahead = at(square.column + reach * heading.eastward, square.row + reach * heading.southward)
+    var draft = copy plaza
+    draft.groups.push(Group {
+      area: if group == 0 {
+        Area.between(at(10, 10), at(9 + columns, 9 + rows))
+      } else {
+        Area.between(ahead, ahead)
+      },
+      speaker: Speaker { square, heading, power: 90 + rng.below(21) },
+      margin: 1,
+    })
+
     if draft.fault() is none { plaza = draft }
   }
 

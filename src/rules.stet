@@ -20,6 +20,34 @@ pub spec fn is_danced_on(area: Area, point: Point) -> Bool {
     and 2 * area.north_west.row <= point.south <= 2 * area.south_east.row + 2
 }
 
+pub spec fn is_square_of(area: Area, square: Square) -> Bool {
+  area.north_west.column <= square.column <= area.south_east.column
+    and area.north_west.row <= square.row <= area.south_east.row
+}
+
+// This is a square of the area, or touches one at a side or a corner.
+pub spec fn is_on_or_beside(area: Area, square: Square) -> Bool {
+  any inside: Square {
+    is_square_of(area, inside)
+      and -1 <= square.column - inside.column <= 1
+      and -1 <= square.row - inside.row <= 1
+  }
+}
+
+pub spec fn areas_touch(one: Area, other: Area) -> Bool {
+  any square: Square { is_square_of(one, square) and is_on_or_beside(other, square) }
+}
+
+// One group's area or speaker is on or beside another's area.
+pub spec fn are_too_close(plaza: Plaza) -> Bool {
+  any first, one in plaza.groups {
+    any second, other in plaza.groups {
+      first != second
+        and (areas_touch(one.area, other.area) or is_on_or_beside(other.area, one.speaker.square))
+    }
+  }
+}
+
 // A speaker's level at the top of its dial, in tenths of a decibel. It's 0 at a point that's too
 // far to be on any map.
 pub spec fn full_level(speaker: Speaker, point: Point) -> Int {

@@ -31,7 +31,7 @@ test "every loss on the largest map is the model's, to the nearest tenth" {
     for south in -farthest..=farthest {
       tenths =
         loss(Point { east: 7, south: 3 }, heading, Point { east: 7 + east, south: 3 + south })
-      expect (F64(tenths) - 10.0 * model_loss(heading, east, south)).abs() <= 0.500_001
+      expect (F64(tenths) - 10.0 * model_loss(heading, F64(east), F64(south))).abs() <= 0.500_001
 
       // So even the weakest speaker has a level there.
       expect 0 <= tenths <= 700

@@ -30,6 +30,8 @@ pub type Finding = setting(Setting) | clashes(List<Clash>)
 
 // Only `Survey.of` can make one and nothing can change it, so a finding is never out of date.
 pub type Survey { pub readonly plaza: Plaza, pub readonly finding: Finding }
+  // **There are no dials while groups are too close.**
+  claim if @finding is :setting(_) { not rules.are_too_close(@plaza) }
   // **The verdict is right for the drawing.**
   claim if @finding is :setting(setting) and setting.complaints.is_empty() {
     is_quietest_plan(@plaza, setting.dials)

@@ -1,7 +1,8 @@
 import ./example { at }
 import ./grid { Extent }
 import ./model {
-  crowded_plaza, model_dials, model_lead, model_lead_at, model_level, model_points, roomy_plaza,
+  crowded_plaza, model_dials, model_fine_lead, model_lead, model_lead_at, model_level, model_points,
+  place_of, roomy_plaza, tight_plaza,
 }
 import ./plaza { Group, Speaker, Window }
 
@@ -79,7 +80,7 @@ fn check_groups(plaza: Plaza, setting: Setting) {
     expect worst.lead >= 10 * group.margin
     expect -0.1 <= model_lead(plaza, index, setting.dials) - shown <= 0.2
     expect model_points(group.area).has(worst.point)
-    expect -0.1 <= model_lead_at(plaza, index, setting.dials, worst.point) - shown <= 0.2
+    expect -0.1 <= model_lead_at(plaza, index, setting.dials, place_of(worst.point)) - shown <= 0.2
 
     var lower = copy setting.dials
     lower[index] -= 1
@@ -184,4 +185,19 @@ test "crowded plazas agree with the unrounded model, in every kind of clash" {
 
 test "any plaza agrees with the unrounded model" (seed: u64, is_crowded: Bool) {
   _ = checked_survey(if is_crowded { crowded_plaza(seed) } else { roomy_plaza(seed) })
+}
+
+test "between the meters, a dancer's own song is the loudest, and within 0.2 dB of its shown lead" {
+  var shared_plans = 0
+  for seed in 0..4000 {
+    survey = Survey.of(tight_plaza(u64(seed)))
+    setting = survey.accepted() else continue
+    if setting.dials.size > 1 { shared_plans += 1 }
+    for group, worst in setting.worst_spots {
+      lead = model_fine_lead(survey.plaza, group, setting.dials)
+      expect lead > 0.0 and lead >= F64(worst.lead) / 10.0 - 0.2
+    }
+  }
+
+  expect shared_plans >= 100
 }
