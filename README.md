@@ -56,11 +56,16 @@ the same for B with ← five times, and for C with ↑ four times. Then press `p
 - Sounds combine by adding their energies.
 - A group's song has to be its *margin* (6 dB, from 1 to 20) above all the other songs and the street
   noise (50 dB, from 30 to 80) together. That's checked at every meter of its area, edges included.
+- Groups are *too close* if one's area or speaker is on a square of another's area, or on one that
+  touches it at a side or a corner. Then no dials are judged, and each instance is named. A speaker
+  may stand in its own group's area, or next to another speaker.
 - All the songs together may not pass a window's *limit* (55 dB, from 30 to 80).
 
 ## What's proved, and what's tested
 These are proved of every drawing. src/rules.stet says what they mean, in terms of the drawn areas,
 speakers and windows, and the claims are on `Survey` in src/survey.stet.
+- Groups are said to be too close just when they are, and then there are no dials. Every instance is
+  listed once, in order (src/spacing.stet). The rest of this list is about all other drawings.
 - An accepted plan meets every group's margin at every meter of its area, and every window's limit.
   At none of those points is another song as loud as the group's own, and no one speaker is over a
   window's limit.
@@ -77,19 +82,18 @@ speakers and windows, and the claims are on `Survey` in src/survey.stet.
 
 These are proved of what's done with the verdict (src/results.stet, sheet.stet, main.stet, app.stet
 and storage.stet):
-- Once there's a group, the panel's headline is "This plan works" if a setting works, and "No setting
-  works" if none does.
-- There's a sheet just when a setting works and there's a group. Its table of speakers is made from
-  the quietest dials. `p` and `--print` write no other text as the arrangement.
+- Once there's a group, the panel's headline is "Groups are too close" if they are. Otherwise it's
+  "This plan works" if a setting works, and "No setting works" if none does.
+- There's a sheet just when there's a group, none are too close and a setting works. Its table of
+  speakers is made from the quietest dials. `p` and `--print` write no other text as the arrangement.
 - With nothing in hand, the verdict is for the drawing that's to be saved. Any drawing that's saved
   has passed the check for overlaps and edges that loading makes, even after an undo or a redo.
 - A save that fails is never recorded as done.
 
-**Where the proofs stop.** They say nothing of the ground between the meters, where a lead can be
-lower if another group's speaker is close (see NOTES.md). They take the loss with distance and
-direction, the size of a step and the table of energies as given (src/sound.stet). Those are only
-tested, though at every place on the largest map, every step and every level. The proofs rely on the
-library's own claims, such as those about sorting, and they don't rule out a panic.
+**Where the proofs stop.** They say nothing of the ground between the meters. They take the loss
+with distance and direction, the size of a step and the table of energies as given (src/sound.stet).
+Those are only tested, though at every meter of the largest map, every step and every level. The
+proofs rely on the library's own claims, such as those about sorting, and they don't rule out a panic.
 
 **Only tested:**
 - Turning the figures into text, the sentences about conflicts, the map and its sound view, and the
@@ -100,7 +104,8 @@ library's own claims, such as those about sorting, and they don't rule out a pan
   covers when the screen warns, and that the sheet doesn't take that file's place.
 
 Whole surveys of generated plazas, both roomy and crowded, are also compared with a separate model in
-floats (src/model.tests). That covers dials, refusals, clashes, shortfalls, worst spots and windows.
+floats (src/model.tests). That covers dials, refusals, spacing, clashes, shortfalls, worst spots and
+windows.
 
 **Checked at run time:** a file's ranges and layout when it's loaded, and the layout at each change.
 
@@ -108,7 +113,7 @@ floats (src/model.tests). That covers dials, refusals, clashes, shortfalls, wors
 | In src/ | What it has |
 |-|-|
 | sound, dials, clashes, verdict | The model, and the proved search for a setting |
-| grid, plaza, example, survey | The drawing, and measuring it |
+| grid, plaza, example, spacing, survey | The drawing, and measuring it |
 | rules, proofs/ | What the claims about a drawing mean, and lemmas. None of it runs |
 | app, keys | Editing |
 | view, map, results, help, wording, sheet | The screen and the printed sheet |

@@ -94,6 +94,14 @@ pub fn Area.has(self, square: Square) -> Bool {
     and @north_west.row <= square.row <= @south_east.row
 }
 
+// There's no clear square between them: they overlap, or meet at a side or a corner.
+pub fn Area.touches(self, other: Area) -> Bool {
+  @north_west.column <= other.south_east.column + 1
+    and other.north_west.column <= @south_east.column + 1
+    and @north_west.row <= other.south_east.row + 1
+    and other.north_west.row <= @south_east.row + 1
+}
+
 pub fn Area.squares(self) -> List<Square> {
   var squares = List<Square>()
   for row in @north_west.row..=@south_east.row {

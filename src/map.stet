@@ -25,7 +25,7 @@ pub fn tile(survey: Survey, square: Square) -> Run {
       style: Style { color: color_of(group), bold: true },
     }
     :area(group) => {
-      mark = if survey.is_clashing(group) {
+      mark = if survey.is_in_conflict(group) {
         "!"
       } else if survey.setting() is some(setting)
           and square_of(setting.worst_spots[group].point, survey.plaza.groups[group].area)

@@ -6,6 +6,7 @@ import ./example { at }
 import ./grid { Area, Extent, Heading, Point, Square }
 import ./plaza { Group, Plaza, Speaker, Window }
 import ./sound { Step }
+import ./spacing { Intrusion }
 
 // Where someone stands, in meters, which needn't be whole.
 pub data Place { east: F64, south: F64 }
@@ -97,6 +98,30 @@ pub fn model_dials(plaza: Plaza, groups: [Size], relief: F64) -> List<Step>? {
     if next == steps { return steps }
     steps = next
   }
+}
+
+// Two things have no clear square between them just when they have a point in common.
+fn have_common_point(one: Area, other: Area) -> Bool {
+  Set.of(model_points(one)).has_any(Set.of(model_points(other)))
+}
+
+// The pairs of areas that touch, and then each speaker with each other area that it's too close to.
+pub fn model_intrusions(plaza: Plaza) -> List<Intrusion> {
+  var areas = List<Intrusion>(), speakers = List<Intrusion>()
+  for group, one in plaza.groups {
+    stand = Area { north_west: one.speaker.square, south_east: one.speaker.square }
+    for neighbor, other in plaza.groups {
+      if group < neighbor and have_common_point(one.area, other.area) {
+        areas.push(Intrusion { intruder: :area, group, neighbor })
+      }
+
+      if group != neighbor and have_common_point(stand, other.area) {
+        speakers.push(Intrusion { intruder: :speaker, group, neighbor })
+      }
+    }
+  }
+
+  areas + speakers
 }
 
 // Each group has a strip of the map to itself, with its speaker close by.

@@ -3,7 +3,7 @@ import extra/term_ui as ui
 import extra/tui { Style }
 import ./map
 import ./plaza { letter }
-import ./rules { has_no_plan }
+import ./rules { are_too_close, has_no_plan }
 import ./sound { in_decibels }
 import ./survey { Survey }
 import ./wording
@@ -29,14 +29,18 @@ pub fn show(survey: Survey) {
 fn headline(survey: Survey) {
   claim ui.label called
   claim before ui.label(words, _, _, _, _) {
-    if has_no_plan(survey.plaza) {
+    if are_too_close(survey.plaza) {
+      words == "✗ Groups are too close"
+    } else if has_no_plan(survey.plaza) {
       words == "✗ No setting works"
     } else {
       words == "✓ This plan works"
     }
   }
 
-  if survey.accepted() is none {
+  if survey.finding is :too_close(_) {
+    ui.label("✗ Groups are too close", style: Style { color: :red, bold: true })
+  } else if survey.accepted() is none {
     ui.label("✗ No setting works", style: Style { color: :red, bold: true })
   } else {
     ui.label("✓ This plan works", style: Style { color: :green, bold: true })

@@ -3,7 +3,7 @@ import unicode
 import ./grid { Square, meters_per_square }
 import ./map
 import ./plaza { Plaza, letter }
-import ./rules { has_no_plan, is_quietest_plan }
+import ./rules { are_too_close, has_no_plan, is_quietest_plan }
 import ./sound { in_decibels, top_step }
 import ./survey { Setting, Survey }
 
@@ -13,7 +13,8 @@ const ruler_width = 4
 
 // There's a sheet only for an accepted plan that has a group in it.
 pub fn of(survey: Survey) -> Text? {
-  claim (result is none) == (has_no_plan(survey.plaza) or survey.plaza.groups.is_empty())
+  claim (result is none)
+    == (are_too_close(survey.plaza) or has_no_plan(survey.plaza) or survey.plaza.groups.is_empty())
   claim result is none or speakers_table called
   claim before speakers_table(drawn, setting) {
     drawn == survey.plaza and is_quietest_plan(drawn, setting.dials)
@@ -117,5 +118,13 @@ fn drawing(survey: Survey) -> Text {
 
 // Why `of` has no sheet for this survey.
 pub fn why_not(survey: Survey) -> Str {
-  if survey.plaza.groups.is_empty() { "there are no groups" } else { "no setting works" }
+  claim (result == "groups are too close") == are_too_close(survey.plaza)
+
+  if survey.plaza.groups.is_empty() {
+    "there are no groups"
+  } else if survey.finding is :too_close(_) {
+    "groups are too close"
+  } else {
+    "no setting works"
+  }
 }

@@ -3,8 +3,9 @@ import ./clashes { Relief, are_apart, are_groups }
 import ./dials { Dancers, Neighbor, Puzzle, Spot, hears, other_songs }
 import ./grid { Area, Point }
 import ./plaza { Plaza }
-import ./rules { full_level, has_no_plan, is_danced_on, is_quietest_plan, middle }
+import ./rules { are_too_close, full_level, has_no_plan, is_danced_on, is_quietest_plan, middle }
 import ./sound { Step, energy, energy_at, is_level_of, level_at, level_of, tenths_per_decibel }
+import ./spacing { Intrusion }
 import ./verdict { all_songs, is_disturbed, music_at, works }
 
 part proofs/survey
@@ -26,17 +27,18 @@ pub data Setting {
   complaints: List<Complaint>,
 }
 
-pub type Finding = setting(Setting) | clashes(List<Clash>)
+pub type Finding = setting(Setting) | clashes(List<Clash>) | too_close(List<Intrusion>)
 
 // Only `Survey.of` can make one and nothing can change it, so a finding is never out of date.
 pub type Survey { pub readonly plaza: Plaza, pub readonly finding: Finding }
-  // **There are no dials while groups are too close.**
-  claim if @finding is :setting(_) { not rules.are_too_close(@plaza) }
+  // **Dials are judged just when no groups are too close.** Otherwise every instance is listed.
+  claim (@finding is :too_close(_)) == are_too_close(@plaza)
+  claim if @finding is :too_close(found) { spacing.are_the_intrusions(@plaza, found) }
   // **The verdict is right for the drawing.**
   claim if @finding is :setting(setting) and setting.complaints.is_empty() {
     is_quietest_plan(@plaza, setting.dials)
   } else {
-    has_no_plan(@plaza)
+    are_too_close(@plaza) or has_no_plan(@plaza)
   }
   // **The groups that are named really clash,** by as much as is shown, and the others can all
   // hear.
@@ -102,6 +104,9 @@ pub fn Survey.of(take plaza: Plaza) -> Survey {
   claim terminates
   claim result.plaza == plaza
 
+  intrusions = spacing.intrusions(plaza)
+  if not intrusions.is_empty() { return Survey { plaza, finding: :too_close(intrusions) } }
+
   puzzle = puzzle_for(plaza)
   proof same_plans(plaza, puzzle)
   finding: Finding = match verdict.decide(puzzle) {
@@ -119,17 +124,24 @@ pub fn Survey.setting(self) -> read Setting? {
 
 pub fn Survey.accepted(self) -> read Setting? {
   claim if result is some(setting) {
-    is_quietest_plan(@plaza, setting.dials) and @finding == :setting(setting)
+    not are_too_close(@plaza)
+      and is_quietest_plan(@plaza, setting.dials)
+      and @finding == :setting(setting)
   } else {
-    has_no_plan(@plaza)
+    are_too_close(@plaza) or has_no_plan(@plaza)
   }
 
   setting = try @setting()
   if setting.complaints.is_empty() { setting } else { none }
 }
 
-pub fn Survey.is_clashing(self, group: Size) -> Bool {
-  @finding is :clashes(found) and found.any(clash => clash.groups.has(group))
+// The group is named in a clash, or as too close to another.
+pub fn Survey.is_in_conflict(self, group: Size) -> Bool {
+  match @finding {
+    :setting(_) => false
+    :clashes(found) => found.any(clash => clash.groups.has(group))
+    :too_close(found) => found.any(one => one.group == group or one.neighbor == group)
+  }
 }
 
 pub fn Survey.is_disturbed(self, window: Size) -> Bool {

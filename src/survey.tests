@@ -1,8 +1,8 @@
 import ./example { at }
 import ./grid { Extent }
 import ./model {
-  crowded_plaza, model_dials, model_fine_lead, model_lead, model_lead_at, model_level, model_points,
-  place_of, roomy_plaza, tight_plaza,
+  crowded_plaza, model_dials, model_fine_lead, model_intrusions, model_lead, model_lead_at,
+  model_level, model_points, place_of, roomy_plaza, tight_plaza,
 }
 import ./plaza { Group, Speaker, Window }
 
@@ -27,7 +27,7 @@ test "one group and one window, worked out by hand" {
   }
 }
 
-test "areas that touch clash, even at a corner" {
+test "areas that touch are too close, even at a corner" {
   second = each(at(4, 3), at(4, 4))
   survey = checked_survey(Plaza {
     groups: [
@@ -44,7 +44,7 @@ test "areas that touch clash, even at a corner" {
     ],
   })
 
-  expect survey.finding is :clashes([clash]) and clash.groups == [0, 1]
+  expect survey.finding == :too_close([Intrusion { intruder: :area, group: 0, neighbor: 1 }])
 }
 
 test "the example doesn't work as it's drawn" {
@@ -132,7 +132,9 @@ fn check_clashes(plaza: Plaza, found: [Clash]) {
 
 fn checked_survey(plaza: Plaza) -> Survey {
   survey = Survey.of(plaza)
+  expect intrusions_of(survey) == model_intrusions(plaza)
   match survey.finding {
+    :too_close(found) => expect not found.is_empty()
     :clashes(found) => check_clashes(plaza, found)
     :setting(setting) => {
       check_groups(plaza, setting)
@@ -149,6 +151,10 @@ fn complaints_of(survey: Survey) -> List<Complaint> {
 
 fn clashes_of(survey: Survey) -> List<Clash> {
   if survey.finding is :clashes(found) { found } else { [] }
+}
+
+fn intrusions_of(survey: Survey) -> List<Intrusion> {
+  if survey.finding is :too_close(found) { found } else { [] }
 }
 
 test "the figures agree with the unrounded model" {
@@ -173,7 +179,7 @@ fn has_speaker_among_others(plaza: Plaza) -> Bool {
 }
 
 test "crowded plazas agree with the unrounded model, in every kind of clash" {
-  surveys = List.filled_by(400, seed => checked_survey(crowded_plaza(u64(seed))))
+  surveys = List.filled_by(1500, seed => checked_survey(crowded_plaza(u64(seed))))
   found = surveys.flat_map(survey => clashes_of(survey))
   for size in 1..=3 { expect found.count(clash => clash.groups.size == size) >= 5 }
   expect found.count(clash => clash.shortfall is none) >= 5
@@ -181,6 +187,7 @@ test "crowded plazas agree with the unrounded model, in every kind of clash" {
   expect surveys.count(survey => survey.accepted() is not none) >= 10
   expect surveys.count(survey => has_areas_that_touch(survey.plaza)) >= 30
   expect surveys.count(survey => has_speaker_among_others(survey.plaza)) >= 30
+  expect surveys.count(survey => intrusions_of(survey).size > 2) >= 30
 }
 
 test "any plaza agrees with the unrounded model" (seed: u64, is_crowded: Bool) {

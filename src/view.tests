@@ -78,9 +78,20 @@ fn letters_of(groups: [Size]) -> Text {
 fn expected_panel(survey: Survey) -> Text {
   plaza = survey.plaza
   var words: List<Text> = [
-    if survey.accepted() is none { "✗ No setting works" } else { "✓ This plan works" },
+    match survey.finding {
+      :too_close(_) => "✗ Groups are too close"
+      :setting(setting) if setting.complaints.is_empty() => "✓ This plan works"
+      else => "✗ No setting works"
+    },
   ]
   match survey.finding {
+    :too_close(found) => for intrusion in found {
+      (one, other) = (letter(intrusion.group), letter(intrusion.neighbor))
+      words.push(match intrusion.intruder {
+        :area => "The areas of {one} and {other} touch. Leave a square between."
+        :speaker => "Speaker {one} is too close to the area of {other}. Leave a square between."
+      })
+    }
     :clashes(found) => for clash in found {
       trouble = if clash.groups.size > 1 {
         "drown each other out"
@@ -119,7 +130,7 @@ test "the panel says just what the survey found" (seed: u64, is_crowded: Bool) {
   expect panel_text(play(edit app, "", (80, 40))) == expected_panel(app.survey)
 }
 
-test "the map marks the groups that clash, the worst spots and the disturbed windows" (
+test "the map marks the groups in conflict, the worst spots and the disturbed windows" (
   seed: u64,
   is_crowded: Bool,
 ) {
@@ -129,6 +140,11 @@ test "the map marks the groups that clash, the worst spots and the disturbed win
     in_view = squares.filter(square => survey.plaza.item_at(square) == :area(at))
     marked = in_view.filter(square => not map.tile(survey, square).text.ends_with(" "))
     match survey.finding {
+      :too_close(found) => {
+        named = found.flat_map(intrusion => [intrusion.group, intrusion.neighbor])
+        expect marked == if named.has(at) { in_view } else { [] }
+        expect marked.all(square => map.tile(survey, square).text.ends_with("!"))
+      }
       :clashes(found) => {
         expect marked == if found.any(clash => clash.groups.has(at)) { in_view } else { [] }
         expect marked.all(square => map.tile(survey, square).text.ends_with("!"))

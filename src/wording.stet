@@ -3,6 +3,7 @@ import unicode
 import ./clashes { max_shortfall }
 import ./plaza { Item, Plaza, letter }
 import ./sound { in_decibels, top_step }
+import ./spacing { Intrusion }
 import ./survey { Clash, Survey }
 
 pub fn group_title(plaza: Plaza, group: Size) -> Text {
@@ -28,6 +29,7 @@ fn group_list(plaza: Plaza, groups: [Size]) -> Text {
 pub fn conflicts(survey: Survey) -> List<Text> {
   plaza = survey.plaza
   match survey.finding {
+    :too_close(found) => found.map(intrusion => intrusion_sentence(plaza, intrusion))
     :clashes(found) => found.map(clash => clash_sentence(plaza, clash))
     :setting(setting) => setting.complaints.map(complaint => {
       level = in_decibels(setting.window_levels[complaint.window])
@@ -36,6 +38,16 @@ pub fn conflicts(survey: Survey) -> List<Text> {
         + "because of {group_list(plaza, complaint.groups)}."
     })
   }
+}
+
+fn intrusion_sentence(plaza: Plaza, intrusion: Intrusion) -> Text {
+  (group, neighbor) = (group_title(plaza, intrusion.group), group_title(plaza, intrusion.neighbor))
+  trouble = match intrusion.intruder {
+    :area => "The areas of {group} and {neighbor} touch"
+    :speaker => "Speaker {group} is too close to the area of {neighbor}"
+  }
+
+  "{trouble}. Leave a square between."
 }
 
 fn clash_sentence(plaza: Plaza, clash: Clash) -> Text {

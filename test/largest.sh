@@ -38,8 +38,11 @@ plaza 5 5 0 > roomy.json
 "$PROGRAM" roomy.json --print > out.txt
 grep -q 'Z↓' out.txt
 
-plaza 16 20 0 > packed.json
+plaza 15 19 0 > packed.json
 expect_conflict packed.json 'drown each other out'
+
+plaza 16 20 0 > touching.json
+expect_conflict touching.json '^The areas of Y and Z touch'
 
 plaza 5 5 15 > windows.json
 expect_conflict windows.json '^Window [0-9]* gets'
