@@ -5,7 +5,9 @@ import system { FakeDisk, FakeEnv, FakeLog, FakeStdin, FakeStdout }
 import tasks
 import unix { FakeStderr, FakeTerminal }
 import extra/tui
-import ./plaza { Window }
+import ./example { at }
+import ./grid { Area }
+import ./plaza { Group, Speaker, Window }
 import ./puzzles { solved_example, speaker_among_dancers, speaker_in_row }
 
 with Env = FakeEnv { vars: Map(), arguments: ["plaza.json"] },
@@ -156,7 +158,7 @@ test "a file that's deleted meanwhile is saved again, and the sheet doesn't take
 fn plaza_with_many_windows() -> Plaza {
   var drawn = solved_example()
   for column in 0..20 {
-    drawn.windows.push(Window { square: example.at(column, 18), limit: 80 })
+    drawn.windows.push(Window { square: at(column, 18), limit: 80 })
   }
 
   drawn
@@ -380,4 +382,59 @@ test "--print refuses a speaker that's in another group's area, beside it or at 
     Speaker B is too close to the area of A. Leave a square between.
 
     """
+}
+
+test "--print lists the areas that touch, and then the speakers that are too close" {
+  run_as_written()
+  Env.arguments = ["plaza.json", "--print"]
+  put_in_file(Plaza {
+    groups: [
+      Group {
+        name: "Fan dance",
+        area: Area.between(at(2, 2), at(4, 4)),
+        speaker: Speaker { square: at(4, 4), heading: :north_west },
+      },
+      Group {
+        area: Area.between(at(5, 5), at(7, 7)),
+        speaker: Speaker { square: at(8, 8), heading: :north_west },
+      },
+      Group {
+        area: Area.between(at(14, 2), at(16, 4)),
+        speaker: Speaker { square: at(8, 5), heading: :east },
+      },
+    ],
+  })
+
+  expect main() == 1 and Stdout.out.is_empty()
+  expect Stderr.bytes == """
+    plaza: groups are too close
+    The areas of A (Fan dance) and B touch. Leave a square between.
+    Speaker A (Fan dance) is too close to the area of B. Leave a square between.
+    Speaker C is too close to the area of B. Leave a square between.
+
+    """
+}
+
+test "p leaves the last sheet alone until the speaker is moved away, and the move can be undone" {
+  run_as_written()
+  put_in_file(speaker_in_row(9))
+  io.save("arrangement.txt", "the last sheet")
+  Stdin.after(500ms, "p")
+  Stdin.after(1500ms, "\t\t\t\t \x1b[B\x1b[B")
+  Stdin.after(2500ms, " p")
+  Stdin.after(3500ms, "uq")
+  code = main_while(() => {
+    expect screen_text().contains("✗ Groups are too close")
+    expect screen_text().contains("Not printed: groups are too close.")
+    expect io.read_text("arrangement.txt") == "the last sheet"
+
+    _ = tasks.sleep(1s)
+    expect screen_text().contains("✓ This plan works") and screen_text().contains("put down")
+
+    _ = tasks.sleep(1s)
+    expect Storage.open("plaza.json").saved == speaker_in_row(11)
+  })
+
+  expect code == 0 and Storage.open("plaza.json").saved == speaker_in_row(9)
+  expect io.read_text("arrangement.txt") == sheet.of(Survey.of(speaker_in_row(11)))
 }

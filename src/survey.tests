@@ -5,6 +5,7 @@ import ./model {
   model_level, model_points, place_of, roomy_plaza, tight_plaza,
 }
 import ./plaza { Group, Speaker, Window }
+import ./puzzles { solved_example, speaker_in_row }
 
 test "one group and one window, worked out by hand" {
   // The speaker is at (1, 1) and the far corners are 9 m east and 1 m to the side, which loses
@@ -47,8 +48,20 @@ test "areas that touch are too close, even at a corner" {
   expect survey.finding == :too_close([Intrusion { intruder: :area, group: 0, neighbor: 1 }])
 }
 
-test "the example doesn't work as it's drawn" {
-  expect Survey.of(example.plaza()).accepted() is none
+test "one clear square between a speaker and another group's area is enough" {
+  setting = checked_survey(speaker_in_row(11)).accepted() else panic("it was refused")
+  expect setting.dials == [1, 2] and setting.worst_spots.map(worst => worst.lead) == [36, 16]
+}
+
+test "speakers may stand next to each other" {
+  var plaza = solved_example()
+  plaza.groups[0].speaker.square = at(12, 5)
+  expect checked_survey(plaza).finding is not :too_close(_)
+}
+
+test "the example doesn't work as it's drawn, and README.md's moves mend it" {
+  expect Survey.of(example.plaza()).finding is :clashes(_)
+  expect Survey.of(solved_example()).accepted() is some(setting) and setting.dials == [10, 10, 10]
 }
 
 test "opposite corners of the largest map can be measured, at any power" {

@@ -4,7 +4,7 @@ import ./grid { Area, Extent }
 import ./map
 import ./model { crowded_plaza, roomy_plaza }
 import ./plaza { Name, Plaza, Speaker, Window }
-import ./puzzles { solved_example }
+import ./puzzles { solved_example, speaker_in_row }
 import ./survey { Survey }
 
 // In these tests' keys, the arrow characters stand for the arrow keys.
@@ -60,6 +60,18 @@ test "a speaker that's too weak for the street is named" {
   plaza.groups[0].speaker.power = 70
   expect panel_text(screen_after(plaza, ""))
     .contains("A (Fan dance) can't be heard over the street")
+}
+
+test "groups that are too close are marked, and have no dials, levels or sound view" {
+  var plaza = speaker_in_row(9)
+  plaza.windows.push(Window { square: at(0, 0) })
+  screen = screen_after(plaza, "v")
+  expect panel_text(screen)
+    == "✗ Groups are too close "
+      + "Speaker B is too close to the area of A. Leave a square between. "
+      + "Group Dial Lead Need A - - 1 B - - 1 Window Gets Max #1 - 55"
+  expect screen.contains("· B↓a!· ") and screen.contains("· b!· ")
+  expect screen.contains("Sound levels will show once")
 }
 
 fn tenths(figure: Int) -> Text { (F64(figure) / 10.0).to_fixed(1) }
@@ -235,6 +247,14 @@ test "the verdict follows a speaker while it's carried, and Esc puts it back" {
   expect app_after(solved_example(), carry_away).plaza == solved_example()
   expect screen_after(solved_example(), carry_away + "r\x1b").contains("This plan works")
   expect app_after(solved_example(), carry_away + "r\x1b").plaza == solved_example()
+}
+
+test "an area that's carried beside another or over it is too close, and can be put down beside it" {
+  beside = "\t " + "→".repeat(7)
+  expect panel_text(screen_after(example.plaza(), beside + each("", "→→")))
+    .starts_with("✗ Groups are too close The areas of A (Fan dance) and B (Tango) touch.")
+  expect not screen_after(example.plaza(), beside + "←").contains("too close")
+  expect app_after(example.plaza(), beside + " ").plaza.groups[0].area.south_east.column == 13
 }
 
 test "an area takes its speaker along, and stops at the edge" {
