@@ -95,6 +95,13 @@ with distance and direction, the size of a step and the table of energies as giv
 Those are only tested, though at every meter of the largest map, every step and every level. The
 proofs rely on the library's own claims, such as those about sorting, and they don't rule out a panic.
 
+**Between the meters,** a search of millions of accepted plans found a lead at most 0.2 dB lower than
+the one that's shown, so a dancer there can be that much short of her margin. No other song is as
+loud as her own, wherever she stands. That's partly proved and partly tested. It's proved that other
+groups' speakers are at least 3 m from her. It's tested, all over the largest map, that a song's lead
+over such a speaker is then at most 0.85 dB lower than at the meters around her (src/sound.tests),
+and every margin is 1 dB or more. Generated plans are also measured at every tenth of a meter.
+
 **Only tested:**
 - Turning the figures into text, the sentences about conflicts, the map and its sound view, and the
   rest of the sheet.

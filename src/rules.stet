@@ -215,6 +215,26 @@ pub proof fn no_speaker_disturbs(plaza: Plaza, dials: [Step], group: Size, windo
   claim song(plaza, dials, group, middle(window.square)) <= energy(10 * window.limit)
 }
 
+// Unless groups are too close, another group's speaker is at least 3 m from a dancer, on one axis
+// alone. sound.tests shows that the meters around her then leave no room for its song to take over.
+pub proof fn other_speakers_are_3_m_away(plaza: Plaza, group: Size, other: Size, point: Point) {
+  require not are_too_close(plaza) and group != other
+  require group < plaza.groups.size and other < plaza.groups.size
+  require is_danced_on(plaza.groups[group].area, point)
+
+  spec speaker = middle(plaza.groups[other].speaker.square)
+  claim (point.east - speaker.east).abs() >= 3 or (point.south - speaker.south).abs() >= 3
+
+  area = plaza.groups[group].area
+  underfoot = Square {
+    column: min(point.east / 2, area.south_east.column),
+    row: min(point.south / 2, area.south_east.row),
+  }
+
+  prove is_square_of(area, underfoot)
+  prove not is_on_or_beside(area, plaza.groups[other].speaker.square)
+}
+
 // A point where two areas touch is in both, and both songs can't be the louder there.
 pub proof fn touching_areas_never_work(plaza: Plaza, one: Size, other: Size, point: Point) {
   require one < other < plaza.groups.size

@@ -39,6 +39,39 @@ test "every loss on the largest map is the model's, to the nearest tenth" {
   }
 }
 
+fn blend(first: F64, second: F64, share: F64) -> F64 { first + (second - first) * share }
+
+// Why no other song is as loud as a dancer's own, between the meters too. At the four meters around
+// her, her song leads by 1 dB or more, which is 0.9 dB without the rounding. So it does in any
+// blend of those four. Where she stands, her own speaker loses at most 0.55 dB more than its blend,
+// and one that's 3 m away at most 0.2 dB less than its own. That leaves her 0.15 dB, in any plaza.
+test "between the meters, a loss stays close to a blend of the four around it" {
+  heading = each(Heading.all)
+  farthest = 2 * grid.max_side - 1
+  for west in -farthest..farthest {
+    for north in -farthest..farthest {
+      (x, y) = (F64(west), F64(north))
+      (north_west, north_east) = (model_loss(heading, x, y), model_loss(heading, x + 1.0, y))
+      (south_west, south_east) =
+        (model_loss(heading, x, y + 1.0), model_loss(heading, x + 1.0, y + 1.0))
+
+      // The loss bends most near the speaker, so that's tried at every 2 cm.
+      gap = max(max(west, -west - 1), max(north, -north - 1))
+      parts = if gap < 10 { 50 } else { 2 }
+      for across in 0..=parts {
+        for down in 0..=parts {
+          (east, south) = (F64(across) / F64(parts), F64(down) / F64(parts))
+          blended =
+            blend(blend(north_west, north_east, east), blend(south_west, south_east, east), south)
+          extra_loss = model_loss(heading, x + east, y + south) - blended
+          expect extra_loss <= 0.55
+          expect gap < 3 or extra_loss >= -0.2
+        }
+      }
+    }
+  }
+}
+
 test "each tenth of a decibel multiplies the energy by the hundredth root of ten" {
   var exact = 0.1
   for level in -400..=max_level {
