@@ -1,4 +1,6 @@
-import ./example
+import ./example { at }
+import ./grid { Area, Extent, Side }
+import ./plaza { Group, Speaker }
 import ./puzzles { solved_example }
 
 test "the whole sheet" {
@@ -60,4 +62,55 @@ test "only an accepted plan has a sheet" {
   var too_loud = solved_example()
   too_loud.windows[0].limit = 55
   expect of(Survey.of(each(too_loud, example.plaza(), Plaza {}))) is none
+}
+
+// Its area lies across the line at 70 m.
+fn wide_plaza(columns: Side) -> Plaza {
+  Plaza {
+    extent: Extent { columns, rows: 19 },
+    groups: [
+      Group {
+        area: Area.between(at(33, 4), at(36, 5)),
+        speaker: Speaker { square: at(34, 4), heading: :east },
+      },
+    ],
+  }
+}
+
+// The blocks of lines between the table of speakers and the legend.
+fn printed_strips(plaza: Plaza) -> List<List<Text>> {
+  text = of(Survey.of(plaza)) else panic("there's no sheet")
+  blocks = text.split_text("\n\n").list()
+  legend = blocks.find_where(block => block.starts_with("A→ speaker")) else panic("no legend")
+  expect text.count("A→ speaker") == 1
+  blocks[3..legend].map(block => block.lines().map(line => "{line}"))
+}
+
+const first_ruler = "    0         10        20        30        40        50        60"
+
+test "a map of 76 m is printed whole" {
+  [strip] = printed_strips(wide_plaza(38)) else panic("it isn't in one piece")
+  expect strip.size == 20 and strip[0] == first_ruler + "        70"
+  expect strip[5] == "    " + "· ".repeat(33) + "a A→a a ·"
+}
+
+test "a map of 78 m is printed in two strips" {
+  setting = Survey.of(wide_plaza(39)).accepted() else panic("it was refused")
+  expect setting.dials == [10] and setting.worst_spots[0].lead == 72
+
+  [west, east] = printed_strips(wide_plaza(39)) else panic("it isn't in two strips")
+  expect west.size == 20 and west[0] == first_ruler
+  expect west[5] == "    " + "· ".repeat(33) + "a A→"
+  expect east.size == 20 and east[0] == "    70"
+  expect east[5..8] == ["    a a · ·", " 10 a a · ·", "    · · · ·"]
+}
+
+test "a map of 200 m is printed in three strips" {
+  strips = printed_strips(wide_plaza(100))
+  expect strips.map(strip => strip[1].count("·")) == [35, 35, 30]
+  expect strips.map(strip => strip[0]) == [
+    first_ruler,
+    "    70        80        90        100       110       120       130",
+    "    140       150       160       170       180       190",
+  ]
 }
