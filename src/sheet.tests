@@ -1,6 +1,6 @@
 import ./example { at }
 import ./grid { Area, Extent, Side }
-import ./plaza { Group, Speaker }
+import ./plaza { Group, Speaker, Window }
 import ./puzzles { solved_example }
 
 test "the whole sheet" {
@@ -113,4 +113,49 @@ test "a map of 200 m is printed in three strips" {
     "    70        80        90        100       110       120       130",
     "    140       150       160       170       180       190",
   ]
+}
+
+// A group is in the north-east corner, and windows run along the south edge, so that no two columns
+// look alike. On the largest map, their marks are of each kind.
+fn plaza_of_size(columns: Side, rows: Side) -> Plaza {
+  corner = at(columns - 1, 0)
+  Plaza {
+    extent: Extent { columns, rows },
+    groups: [
+      Group {
+        area: Area.between(corner, corner),
+        speaker: Speaker { square: corner, heading: :west },
+      },
+    ],
+    windows: List.filled_by(if rows == 1 { 0 } else { columns }, column => Window {
+      square: at(column, rows - 1),
+      limit: 80,
+    }),
+  }
+}
+
+// Reads the map as she would, placing each square by the rulers of its strip.
+test "a map of any width fits in 80 columns, and shows each square once, where its rulers say" {
+  plaza = plaza_of_size(each(1..=100), each(1, 7, 100))
+  survey = Survey.of(plaza)
+  var seen = Set<Square>()
+  for strip in printed_strips(plaza) {
+    expect strip.all(line => unicode.display_width(line) <= 80)
+    west = strip[0].words().first()?.to_int() else panic("there's no ruler")
+    for row, line in strip[1..] {
+      expect line[..4].trim() == if row % 5 == 0 { "{2 * row}" } else { "" }
+      for offset, pair in line[4..].char_list().chunks(2).list() {
+        square = at(west / 2 + offset, row)
+        expect plaza.extent.has(square) and not seen.has(square)
+        seen.add(square)
+        shown = pair.map(char => "{char}").join("")
+        expect shown.trim_end() == map.tile(survey, square).text.trim_end()
+        if offset % 5 == 0 {
+          expect strip[0][4 + 2 * offset..].words().first() == "{2 * square.column}"
+        }
+      }
+    }
+  }
+
+  expect seen.size == plaza.extent.columns * plaza.extent.rows
 }
