@@ -1,15 +1,7 @@
 # Notes
 
 ## Open questions about the spec
-- **Can a group have several speakers?** Here each has one. That's what makes "the quietest
-  settings" a single answer: with two, one could be turned down by turning the other up.
-- **What does "print" send the arrangement to?** Here it's a plain text sheet, in a file or on
-  standard output. The program doesn't talk to a printer, and doesn't fit the sheet to a page: its
-  map takes a column for each meter, so a plaza of over 76 m is wider than 80 columns.
-- **The spec gives no figures** for the dial, the direction of sound, margins or limits. README.md
-  has the ones that were chosen. They are typical, and weren't measured on a real speaker.
-- **Should a plaza that can't be saved go to a second file?** Here the screen warns, and the plaza is
-  printed at the end. If the terminal is closed instead, those changes are lost.
+None.
 
 ## Rules that must always hold
 1. In an accepted plan, every group hears its own song above the rest, by its margin, at every
@@ -23,9 +15,11 @@
 6. My drawing isn't lost, and a file that the program can't read is left alone.
 7. No plan is accepted or printed while groups are too close, and I'm told that they are only when
    they are.
+8. The sheet's map shows every square exactly once, and none of its lines is wider than 80 columns.
 
 ## Other rules that a user would notice
 - A map is at most 200 m on a side, and has at most 26 groups, one for each letter.
+- Each group has one speaker.
 - Letters and window numbers go by order, so removing one moves the later ones up. Names stay.
   On the map, windows from 10 up have no `#`, and those from 100 up are all `##`.
 - Nothing may share a square, except that a speaker may stand in any area. A thing can be carried
@@ -51,9 +45,12 @@
 - A plaza with no groups isn't printed. `p` replaces the last sheet, but never the plaza's own file.
   If both files are missing and the plaza can't be saved, `p` is refused when they have the same
   name or either is a link.
+- The sheet is plain text. A map of over 76 m is printed in strips of 70 m, from west to east, with
+  the remainder last and a blank line between. Each has all the rows and both rulers, in the plaza's
+  own meters, and the legend follows once. The tables aren't fitted, so a long name widens them.
 - The file is looked at with each change, at `p` and at quit. If it's been deleted, it's saved again.
   If another run or an editor has changed it, it isn't overwritten, and the screen says so.
 - A plaza that isn't in its file at the end is printed on standard output, as the file would have had
-  it. That goes for a run that changed nothing too.
+  it. That goes for a run that changed nothing too. It goes to no second file.
 - The exit code is 1 for a file that can't be read or saved, or if `--print` has nothing to print,
   2 for a wrong option, and 130 after Ctrl-C.

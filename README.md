@@ -26,7 +26,8 @@ the arrangement.
     tmp/main plaza.json --print      # the arrangement on standard output, or the conflicts
 
 Changes are saved in the file as you make them. The `p` key writes the arrangement to
-arrangement.txt, or to the file that `--sheet` names. The screen is meant for 80 × 24 or more.
+arrangement.txt, or to the file that `--sheet` names. A map that's over 76 m wide is printed in strips,
+to fit in 80 columns. The screen is meant for 80 × 24 or more.
 
 No setting works in the sample, since its speakers all point at the middle. Put them back to back:
 press Tab twice to reach speaker A, Space to pick it up, → five times, `r` four times and Space. Do
@@ -86,6 +87,8 @@ and storage.stet):
   "This plan works" if a setting works, and "No setting works" if none does.
 - There's a sheet just when there's a group, none are too close and a setting works. Its table of
   speakers is made from the quietest dials. `p` and `--print` write no other text as the arrangement.
+- The strips that the sheet's map is cut into have each column once, and no more columns than fit on
+  the page. Drawing them is only tested, by reading the map back at every width.
 - With nothing in hand, the verdict is for the drawing that's to be saved. Any drawing that's saved
   has passed the check for overlaps and edges that loading makes, even after an undo or a redo.
 - A save that fails is never recorded as done.

@@ -1,6 +1,6 @@
 // The arrangement as plain text, to print and take to the plaza.
 import unicode
-import ./grid { Square, meters_per_square }
+import ./grid { Side, Square, meters_per_square }
 import ./map
 import ./plaza { Plaza, letter }
 import ./rules { are_too_close, has_no_plan, is_quietest_plan }
@@ -10,6 +10,13 @@ import ./survey { Setting, Survey }
 // The rulers are marked every this many squares.
 const ruler_gap = 5
 const ruler_width = 4
+
+// A map of more squares than this across doesn't fit on the page, and is printed in strips.
+const widest_whole_map = 38
+const strip_width = 35
+
+// The map's columns from `first` up to, but not including, `end`.
+data Strip { first: Int, end: Int }
 
 // There's a sheet only for an accepted plan that has a group in it.
 pub fn of(survey: Survey) -> Text? {
@@ -98,18 +105,40 @@ fn windows_table(plaza: Plaza, setting: Setting) -> Text {
   unicode.format_table(rows, [:left, :left, :right, :right])
 }
 
+fn strips(columns: Side) -> List<Strip> {
+  // **Each column is in one strip.** They go from west to east, with no gap or overlap.
+  claim not result.is_empty() and result[0].first == 0 and result[result.size - 1].end == columns
+  claim every at in 1..result.size { result[at].first == result[at - 1].end }
+
+  // **Each strip fits on the page,** with its ruler.
+  claim every strip in result {
+    strip.first < strip.end
+      and ruler_width + (strip.end - strip.first) * map.columns_per_square <= 80
+  }
+
+  if columns <= widest_whole_map { return [Strip { first: 0, end: columns }] }
+
+  List.filled_by(columns.ceil_div(strip_width), index => Strip {
+    first: index * strip_width,
+    end: min((index + 1) * strip_width, columns),
+  })
+}
+
 fn drawing(survey: Survey) -> Text {
-  extent = survey.plaza.extent
+  strips(survey.plaza.extent.columns).map(strip => strip_drawing(survey, strip)).join("\n")
+}
+
+fn strip_drawing(survey: Survey, strip: Strip) -> Text {
   var ruler = " ".repeat(ruler_width)
-  for column in 0..extent.columns by ruler_gap {
+  for column in strip.first..strip.end by ruler_gap {
     ruler.add("{column * meters_per_square}".pad_end(ruler_gap * map.columns_per_square))
   }
 
   var lines = "{ruler.trim_end()}\n"
-  for row in 0..extent.rows {
+  for row in 0..survey.plaza.extent.rows {
     mark: Text = if row % ruler_gap == 0 { "{row * meters_per_square} " } else { "" }
     var line = mark.pad_start(ruler_width)
-    for column in 0..extent.columns { line.add(map.tile(survey, Square { column, row }).text) }
+    for column in strip.first..strip.end { line.add(map.tile(survey, Square { column, row }).text) }
     lines.add("{line.trim_end()}\n")
   }
 

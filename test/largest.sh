@@ -37,6 +37,7 @@ expect_conflict() {
 plaza 5 5 0 > roomy.json
 "$PROGRAM" roomy.json --print > out.txt
 grep -q 'Z↓' out.txt
+grep -q '^    140  *150 .* 190$' out.txt
 
 plaza 15 19 0 > packed.json
 expect_conflict packed.json 'drown each other out'
