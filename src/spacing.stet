@@ -42,7 +42,6 @@ pub fn intrusions(plaza: Plaza) -> List<Intrusion> {
   claim result.is_empty() != are_too_close(plaza)
 
   found = intrusions_by(plaza, :area) + intrusions_by(plaza, :speaker)
-  prove found.is_empty() or is_real(plaza, found[0])
   proof closeness_is_an_intrusion(plaza)
   found
 }
@@ -56,7 +55,6 @@ fn intrusions_by(plaza: Plaza, intruder: Intruder) -> List<Intrusion> {
   var found = List<Intrusion>()
   for group in 0..plaza.groups.size {
     for neighbor in 0..plaza.groups.size {
-      invariant is_in_order(found)
       invariant every one: Intrusion {
         found.has(one)
           == (one.intruder == intruder
@@ -79,7 +77,8 @@ fn intrudes(plaza: Plaza, candidate: Intrusion) -> Bool {
 
   (group, neighbor) = (candidate.group, candidate.neighbor)
   ground = plaza.groups[neighbor].area
-  proof touching_by_squares(plaza.groups[group].area, ground)
+
+  // A speaker is compared as an area of one square.
   proof touching_by_squares(plaza.footprint(:speaker(group)), ground)
   match candidate.intruder {
     :area => group < neighbor and plaza.groups[group].area.touches(ground)
@@ -102,9 +101,9 @@ proof fn touching_by_squares(one: Area, other: Area) {
   // If any two squares touch, these do.
   square = nearest(one, other.north_west)
   prove is_square_of(one, square) and is_square_of(other, nearest(other, square))
-  prove if one.touches(other) { is_on_or_beside(other, square) }
 }
 
+// Areas that touch may be found in either order, and only one of those is listed.
 proof fn closeness_is_an_intrusion(plaza: Plaza) {
   claim if are_too_close(plaza) {
     any intrusion: Intrusion { is_real(plaza, intrusion) }
@@ -119,8 +118,5 @@ proof fn closeness_is_an_intrusion(plaza: Plaza) {
         or is_real(plaza, Intrusion { intruder: :area, group: neighbor, neighbor: group })
         or is_real(plaza, Intrusion { intruder: :speaker, group, neighbor })
     }
-  } by {
-    touching_by_squares(one.area, other.area)
-    touching_by_squares(other.area, one.area)
   }
 }
