@@ -16,6 +16,11 @@ None.
 7. No plan is accepted or printed while groups are too close, and I'm told that they are only when
    they are.
 8. The sheet's map shows every square exactly once, and none of its lines is wider than 80 columns.
+9. Every suggestion is an accepted plan. It moves no fixed speaker, moves a free one only to a square
+   outside its own area that touches it, and changes nothing but speakers' places and headings.
+10. If changing one speaker as allowed would make the plan work, I'm never told that no arrangement
+    was found, and no speaker is changed needlessly.
+11. Nothing that's suggested is saved or printed until I keep it, and one undo takes it all back.
 
 ## Other rules that a user would notice
 - A map is at most 200 m on a side, and has at most 26 groups, one for each letter.
@@ -28,6 +33,17 @@ None.
   reaches the edge of the map stays there while the area goes on.
 - What's in hand is in the verdict at once, but isn't saved until it's put down. Until then `p` and
   `q` are refused, and Ctrl-C drops that one move.
+- Fixing or freeing a speaker is a change that's saved and undone. A fixed speaker can still be moved
+  by hand or with its area, and gets the same verdict and sheet. Its status line ends with ", fixed".
+  New speakers are free, and so are those in files that don't say.
+- If changing one speaker is enough, the suggestion is the change with the lowest sum of the dials,
+  and among those a turn before a move. The same drawing always gets the same answer.
+- A suggestion is in hand as a whole, with its changes under the headline in letter order. Help, the
+  sound view and scrolling work then, and the keys that move or edit do nothing.
+- Where there's no suggestion, the status line gives the first reason that applies: there are no
+  groups, the plan already works, areas touch or a fixed speaker is too close, or none was found.
+- Up to six groups of 10 × 10 m with a dozen windows get an answer within ten seconds. During a
+  search, Esc and Ctrl-C act within a second, and other keys do nothing.
 - A song that's exactly on its margin, or a window that's exactly on its limit, passes. Leads are
   shown rounded down and window levels rounded up, so a figure never looks better than its verdict.
 - A speaker that stands on a worst spot's square hides its `*`. The sheet still gives the place.
