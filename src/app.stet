@@ -158,6 +158,13 @@ pub fn App.turn(edit self, group: Size, eighths_clockwise: Int) {
   @change_to(draft)
 }
 
+pub fn App.toggle_fixed(edit self, group: Size) {
+  var draft = copy @survey.plaza
+  edit speaker = draft.groups[group].speaker
+  speaker.is_fixed = not speaker.is_fixed
+  @change_to(draft)
+}
+
 pub fn App.adjust(edit self, decibels: Int) {
   var draft = copy @survey.plaza
   if draft.adjust(@selected(), decibels) {

@@ -8,6 +8,7 @@ const keys: List<(Text, Text)> = [
   ("g w", "draw a new group, add a window"),
   ("Space Esc", "pick up or put down, put back"),
   ("r R", "turn the speaker clockwise, or the other way"),
+  ("f", "fix the speaker to its place, or free it"),
   ("s n x", "change an area's size, give a name, remove"),
   ("+ -", "change a margin, a speaker's power or a window's limit,"),
   ("", "or on open ground the street noise"),

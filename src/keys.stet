@@ -55,7 +55,13 @@ fn number_name(item: Item?) -> Str {
 fn with_empty_hand(edit app: App) {
   if app.selected() is some(item) {
     if ui.is_pressed(:char(' '), help: "move") or ui.is_pressed(:enter) { app.pick_up(item) }
-    if item.group() is some(group) and ui.is_pressed(:char('s'), help: "size") { app.resize(group) }
+    if item.group() is some(group) {
+      if ui.is_pressed(:char('s'), help: "size") { app.resize(group) }
+
+      help = if app.plaza.groups[group].speaker.is_fixed { "free speaker" } else { "fix speaker" }
+      if ui.is_pressed(:char('f'), help: help) { app.toggle_fixed(group) }
+    }
+
     if ui.is_pressed(:char('n'), help: "name") { app.start_naming(item) }
     if ui.is_pressed(:char('x'), help: "remove") or ui.is_pressed(:delete) { app.remove(item) }
   }

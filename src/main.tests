@@ -91,6 +91,24 @@ test "--example starts a new file, and never replaces a plaza" {
 
 fn put_in_file(plaza: Plaza) { io.save("plaza.json", storage.encode(plaza)) }
 
+test "the speakers in an older file are free, and one that's fixed is still so in the next run" {
+  run_as_written()
+  io.save(
+    "plaza.json",
+    `{"groups":[{"area":{"north_west":{"column":3,"row":4},"south_east":{"column":6,"row":7}},`
+      + `"speaker":{"square":{"column":2,"row":5},"heading":"east","power":100}}]}`,
+  )
+  Stdin.after(1s, "\t\t")
+  Stdin.after(2s, "fq")
+  expect main() == 0 and not Stdout.out.contains("free speaker")
+
+  Stdin.after(0s, "\t\t")
+  Stdin.after(2s, "q")
+  expect main_while(() => {
+    expect screen_text().contains("Speaker A, facing east, power 100 dB, fixed ")
+  }) == 0
+}
+
 test "p writes the sheet for the plaza as it is at that moment" {
   run_as_written()
   put_in_file(solved_example())

@@ -16,7 +16,9 @@ pub type Loudness = Int where 30 <= it <= 80
 // A speaker's level 1 m ahead, at the top of its dial.
 pub type Power = Int where 70 <= it <= 110
 
-pub data Speaker { square: Square, heading: Heading, power: Power = 100 }
+// A fixed speaker is tied to a socket, so a suggestion may turn it but not move it.
+pub data Speaker { square: Square, heading: Heading, power: Power = 100, is_fixed: Bool = false }
+
 pub data Group { name: Name = "", area: Area, speaker: Speaker, margin: Margin = 6 }
 pub data Window { name: Name = "", square: Square, limit: Loudness = 55 }
 

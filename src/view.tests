@@ -5,6 +5,7 @@ import ./map
 import ./model { crowded_plaza, roomy_plaza }
 import ./plaza { Name, Plaza, Speaker, Window }
 import ./puzzles { solved_example, speaker_in_row }
+import ./sheet
 import ./survey { Survey }
 
 // In these tests' keys, the arrow characters stand for the arrow keys.
@@ -203,6 +204,7 @@ test "whatever the names are, each number that she can set is on the status line
   (keys, start, figures) = each(
     ("\t", "Group A", ", 8 × 8 m, margin 6 dB "),
     ("\t\tr", "Speaker A", ", facing south-east, power 100 dB "),
+    ("\t\trf", "Speaker A", ", facing south-east, power 100 dB, fixed "),
     ("\x1b[Z", "Window 4", ", limit 55 dB "),
   )
 
@@ -321,6 +323,33 @@ test "a number stops at the end of its range" {
   expect app.plaza.groups[0].margin == 1 and app.notice == "That's as far as it goes."
 }
 
+test "f on a speaker or its area fixes the speaker or frees it, and that can be undone" {
+  var fixed = example.plaza()
+  fixed.groups[0].speaker.is_fixed = true
+  select = each("\t", "\t\t")
+  expect app_after(example.plaza(), select + each("f", "fuU")).plaza == fixed
+  expect app_after(example.plaza(), select + each("ff", "fu")).plaza == example.plaza()
+  expect screen_after(example.plaza(), select).contains("f fix speaker")
+  expect screen_after(fixed, select).contains("f free speaker")
+  expect not screen_after(fixed, "\t\tf").contains("fixed")
+}
+
+test "f does nothing on open ground, on a window or with something in hand" {
+  expect app_after(example.plaza(), each("f", "\x1b[Zf", "\t f ", "\t\t f ", "\tsf ")).plaza
+    == example.plaza()
+}
+
+test "a fixed speaker can be carried, and goes along with its area" {
+  expect app_after(example.plaza(), each("\t\t", "\t") + "f ↓ ").plaza.groups[0].speaker
+    == Speaker { square: at(2, 6), heading: :east, is_fixed: true }
+}
+
+test "fixing a speaker changes no verdict and no sheet" {
+  before = Survey.of(each(example.plaza(), solved_example()))
+  after = app_after(before.plaza, "\tf").survey
+  expect after.finding == before.finding and sheet.of(after) == sheet.of(before)
+}
+
 test "a name is typed in a dialog, where letters aren't commands" {
   expect app_after(Plaza {}, "wn 广场 quay \r").plaza.windows[0].name == "广场 quay"
   expect app_after(example.plaza(), "\t\tnrs\r").plaza.groups[0].name == "Fan dancers"
@@ -360,7 +389,7 @@ test "an edge stops at a window, and at the largest map" {
 }
 
 // Each of these is one key. The arrows are there twice, since most changes need a few.
-const all_keys = "↑↓←→↑↓←→  \t\t\r\x1bgwsxnrR+-<>uUv"
+const all_keys = "↑↓←→↑↓←→  \t\t\r\x1bgwsfxnrR+-<>uUv"
 
 test "no keys leave a faulty drawing or an old verdict, and all can be undone" (
   choices: List<u8>,

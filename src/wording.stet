@@ -83,9 +83,10 @@ fn title_and_figures(plaza: Plaza, item: Item?) -> (Text, Text) {
     }
     :speaker(group) => {
       speaker = plaza.groups[group].speaker
+      ending = if speaker.is_fixed { ", fixed" } else { "" }
       (
         "Speaker {group_title(plaza, group)}",
-        "facing {speaker.heading.title}, power {speaker.power} dB",
+        "facing {speaker.heading.title}, power {speaker.power} dB{ending}",
       )
     }
     :window(index) => (window_title(plaza, index), "limit {plaza.windows[index].limit} dB")
