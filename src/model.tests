@@ -124,6 +124,25 @@ pub fn model_intrusions(plaza: Plaza) -> List<Intrusion> {
   areas + speakers
 }
 
+// What a suggestion may make of a group's speaker: it turns where it stands, or if it's free, goes
+// to any square that's one step outside its area.
+pub fn model_choices(plaza: Plaza, group: Size) -> List<Speaker> {
+  (area, speaker) = (plaza.groups[group].area, plaza.groups[group].speaker)
+  var choices = List<Speaker>()
+  for column in 0..plaza.extent.columns {
+    for row in 0..plaza.extent.rows {
+      across = max(area.north_west.column - column, column - area.south_east.column)
+      down = max(area.north_west.row - row, row - area.south_east.row)
+      square = at(column, row)
+      if square == speaker.square or (max(across, down) == 1 and not speaker.is_fixed) {
+        for heading in Heading.all { choices.push(Speaker { ..speaker, square, heading }) }
+      }
+    }
+  }
+
+  choices
+}
+
 // Each group has a strip of the map to itself, with its speaker close by.
 pub fn roomy_plaza(seed: u64) -> Plaza {
   var rng = random.new(seed)

@@ -134,6 +134,11 @@ pub fn Plaza.slide(edit self, item: Item, heading: Heading) -> Bool {
   true
 }
 
+pub fn Plaza.with_speaker(take self, group: Size, speaker: Speaker) -> Plaza {
+  @groups[group].speaker = speaker
+  self
+}
+
 // A group's area and speaker go together.
 pub fn Plaza.remove(edit self, item: Item) {
   match item {

@@ -3,7 +3,7 @@ import random
 import ./dials { Dancers, Level, Neighbor, Puzzle, Spot }
 import ./example { at }
 import ./grid { Area, Square }
-import ./plaza { Group, Plaza, Speaker }
+import ./plaza { Group, Loudness, Plaza, Speaker, Window }
 import ./sound { Step }
 
 // The example, with its speakers back to back in the middle of the plaza.
@@ -13,6 +13,26 @@ pub fn solved_example() -> Plaza {
   solved.groups[1].speaker = Speaker { square: Square { column: 13, row: 5 }, heading: :east }
   solved.groups[2].speaker = Speaker { square: Square { column: 10, row: 11 }, heading: :south }
   solved
+}
+
+// The solved example, but with B's speaker facing away from its dancers.
+pub fn one_turn_short() -> Plaza {
+  var plaza = solved_example()
+  plaza.groups[1].speaker.heading = :west
+  plaza
+}
+
+// The only speaker points across its area at a window.
+pub fn facing_a_window(limit: Loudness, is_fixed: Bool) -> Plaza {
+  Plaza {
+    groups: [
+      Group {
+        area: Area.between(at(8, 4), at(11, 6)),
+        speaker: Speaker { square: at(9, 7), heading: :north, is_fixed },
+      },
+    ],
+    windows: [Window { square: at(9, 0), limit }],
+  }
 }
 
 // B's speaker stands on A's only square. At dials 14 and 10, both groups hear at every meter, but

@@ -118,6 +118,10 @@ pub fn Survey.of(take plaza: Plaza) -> Survey {
   Survey { plaza, finding }
 }
 
+// The dials that a survey would accept if no groups were too close. It's quicker than a survey,
+// since it doesn't look for who is in conflict.
+pub fn working_dials(plaza: Plaza) -> List<Step>? { verdict.working_dials(puzzle_for(plaza)) }
+
 pub fn Survey.setting(self) -> read Setting? {
   if @finding is :setting(setting) { setting } else { none }
 }

@@ -167,6 +167,12 @@ pub fn decide(puzzle: Puzzle) -> Verdict {
   if windows.is_empty() { :accepted(dials) } else { :too_loud(dials, windows) }
 }
 
+// The dials that `decide` would accept, if any.
+pub fn working_dials(puzzle: Puzzle) -> List<Step>? {
+  dials = try puzzle.quietest(puzzle.everyone())
+  if disturbed_windows(puzzle.windows, dials).is_empty() { dials } else { none }
+}
+
 // One group's music at a spot.
 pub spec fn song_at(spot: Spot, dials: [Step], group: Size) -> Int {
   if group < dials.size == spot.levels.size {
