@@ -40,7 +40,8 @@ the same for B with ← five times, and for C with ↑ four times. Then press `p
 | `g`, `w` | Draw a group from this corner, add a window |
 | Space or Enter, Esc | Pick up or put down, put back |
 | `r`, `R` | Turn the speaker by 45° |
-| `f` | Fix the speaker to its place, or free it |
+| `a` | Suggest an arrangement. Space or Enter keeps it, and Esc drops it |
+| `f` | Fix the speaker, so that a suggestion may only turn it, or free it |
 | `s`, `n`, `x` | Change an area's size, give a name, remove |
 | `+`, `-` | Change a margin, a speaker's power, a window's limit, or on open ground the street noise |
 | `>`, `<` | Move the nearest edge of the map out or in |

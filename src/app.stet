@@ -1,6 +1,7 @@
 // What the organizer is doing, and what she can do next. Nothing here knows about keys or the
 // screen.
 import unicode
+import ./arrange { Answer }
 import ./grid { Area, Heading, Square }
 import ./plaza { Group, Item, Name, Plaza, Speaker, Window }
 import ./survey { Survey }
@@ -11,6 +12,8 @@ pub type Hand =
   // A group's area reaches from this square to the cursor.
   | stretching(group: Size, anchor: Square)
   | naming(Item)
+  // The survey is of a suggested arrangement, which can only be kept or dropped as a whole.
+  | suggestion
 
 pub type App {
   // The drawing as of the last finished change.
@@ -48,7 +51,7 @@ pub fn App.selected(self) -> Item? {
   match @hand {
     :carrying(item) | :naming(item) => item
     :stretching(group, _) => :area(group)
-    :empty => @chosen else @plaza.item_at(@cursor)
+    :empty | :suggestion => @chosen else @survey.plaza.item_at(@cursor)
   }
 }
 
@@ -77,7 +80,7 @@ pub fn App.step(edit self, heading: Heading) {
   var draft = copy @survey.plaza
   match @hand {
     :empty => @chosen = none
-    :naming(_) => return
+    :naming(_) | :suggestion => return
     :carrying(item) => {
       if not draft.slide(item, heading) { return }
       @survey = Survey.of(draft)
@@ -185,6 +188,27 @@ pub fn App.move_edge(edit self, strips: Int) {
   @cursor = draft.extent.edge_square(@cursor, side)
   @chosen = none
   @change_to(draft)
+}
+
+pub fn App.arrange(edit self) {
+  if arrange.obstacle(@survey) is some(obstacle) {
+    @notice = match obstacle {
+      :no_groups => "There are no groups to arrange."
+      :already_works => "This plan already works."
+      :too_close => "Not arranged: groups are too close."
+    }
+
+    return
+  }
+
+  suggested = Answer.of(@plaza).suggested else {
+    @notice = "No arrangement found. Try more room between the areas, or from the windows."
+    return
+  }
+
+  @hand = :suggestion
+  @survey = Survey.of(suggested)
+  @chosen = none
 }
 
 pub fn App.toggle_sound(edit self) {

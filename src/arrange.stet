@@ -3,13 +3,26 @@ import ./grid { Area, Heading, Square }
 import ./plaza { Plaza, Speaker }
 import ./sound { Step }
 import ./spacing
-import ./survey
+import ./survey { Survey }
+
+// Why there's no point in searching.
+pub type Obstacle = no_groups | already_works | too_close
 
 // What a search found for a drawing.
 pub type Answer { pub readonly drawn: Plaza, pub readonly suggested: Plaza? }
 
 // A change to one speaker that makes the plan work, and the sum of the dials that it then has.
 data Remedy { group: Size, speaker: Speaker, total: Int, is_move: Bool }
+
+pub fn obstacle(survey: Survey) -> Obstacle? {
+  groups = survey.plaza.groups
+  if groups.is_empty() { return :no_groups }
+  if survey.accepted() is not none { return :already_works }
+
+  :too_close(found) = survey.finding else return none
+  is_stuck = found.any(one => one.intruder is :area or groups[one.group].speaker.is_fixed)
+  if is_stuck { :too_close } else { none }
+}
 
 pub fn Answer.of(take drawn: Plaza) -> Answer {
   suggested = best_remedy(drawn).map(remedy => drawn.with_speaker(remedy.group, remedy.speaker))

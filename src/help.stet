@@ -8,7 +8,8 @@ const keys: List<(Text, Text)> = [
   ("g w", "draw a new group, add a window"),
   ("Space Esc", "pick up or put down, put back"),
   ("r R", "turn the speaker clockwise, or the other way"),
-  ("f", "fix the speaker to its place, or free it"),
+  ("a", "suggest an arrangement: Space keeps it, Esc drops it"),
+  ("f", "fix the speaker, so a suggestion only turns it, or free it"),
   ("s n x", "change an area's size, give a name, remove"),
   ("+ -", "change a margin, a speaker's power or a window's limit,"),
   ("", "or on open ground the street noise"),

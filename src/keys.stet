@@ -32,6 +32,7 @@ pub fn handle(edit app: App) {
   if ui.is_pressed(:char('v')) { app.toggle_sound() }
 
   if app.hand is :empty { with_empty_hand(edit app) } else { while_holding(edit app) }
+  if app.hand is :suggestion { return }
 
   if app.selected()?.group() is some(group) {
     if ui.is_pressed(:char('r'), help: "turn") { app.turn(group, 1) }
@@ -77,13 +78,15 @@ fn with_empty_hand(edit app: App) {
   if ui.is_pressed(:char('U')) { app.redo() }
   if ui.is_pressed(:tab, help: "next") { app.select_next(1) }
   if ui.is_pressed(:tab, mods: :shift) { app.select_next(-1) }
+  if ui.is_pressed(:char('a'), help: "arrange") { app.arrange() }
   if ui.is_pressed(:char('p'), help: "print") { app.wants_sheet = true }
   if ui.is_pressed(:char('q'), help: "quit") { ui.quit() }
 }
 
 fn while_holding(edit app: App) {
-  if ui.is_pressed(:char(' '), help: "put down") or ui.is_pressed(:enter) { app.put_down() }
-  if ui.is_pressed(:escape, help: "put back") { app.put_back() }
+  (keep, drop) = if app.hand is :suggestion { ("keep", "drop") } else { ("put down", "put back") }
+  if ui.is_pressed(:char(' '), help: keep) or ui.is_pressed(:enter) { app.put_down() }
+  if ui.is_pressed(:escape, help: drop) { app.put_back() }
 
   // What's in hand isn't saved yet, though it's on the screen.
   if ui.is_pressed(:char('q')) or ui.is_pressed(:char('p')) {

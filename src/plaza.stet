@@ -134,9 +134,10 @@ pub fn Plaza.slide(edit self, item: Item, heading: Heading) -> Bool {
   true
 }
 
-pub fn Plaza.with_speaker(take self, group: Size, speaker: Speaker) -> Plaza {
-  @groups[group].speaker = speaker
-  self
+pub fn Plaza.with_speaker(self, group: Size, speaker: Speaker) -> Plaza {
+  var changed = copy self
+  changed.groups[group].speaker = speaker
+  changed
 }
 
 // A group's area and speaker go together.

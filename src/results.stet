@@ -13,13 +13,14 @@ const first_steps = "To draw a group's area, go to one corner and press g. Then 
 
 const heading_style = Style { dim: true }
 
-pub fn show(survey: Survey) {
+pub fn show(survey: Survey, suggested_changes: [Text]) {
   claim before headline(shown) { shown == survey }
   claim survey.plaza.groups.is_empty() or headline called
 
   if survey.plaza.groups.is_empty() { return ui.text(first_steps) }
 
   headline(survey)
+  for sentence in suggested_changes { ui.text(sentence) }
   for sentence in wording.conflicts(survey) { ui.text(sentence) }
 
   groups_table(survey)

@@ -6,6 +6,7 @@ import ./plaza { Plaza, letter }
 import ./rules { are_too_close, has_no_plan, is_quietest_plan }
 import ./sound { in_decibels, top_step }
 import ./survey { Setting, Survey }
+import ./wording
 
 // The rulers are marked every this many squares.
 const ruler_gap = 5
@@ -46,8 +47,6 @@ pub fn of(survey: Survey) -> Text? {
   sections.join("\n")
 }
 
-fn place(point: grid.Point) -> Text { "{point.east}, {point.south}" }
-
 fn speakers_table(plaza: Plaza, setting: Setting) -> Text {
   // Each group has a row, with its own dial.
   claim before unicode.format_table(rows, _) {
@@ -64,7 +63,7 @@ fn speakers_table(plaza: Plaza, setting: Setting) -> Text {
     rows.push([
       "{letter(index)} {group.name}",
       "{setting.dials[index]}",
-      place(speaker.square.center()),
+      wording.place(speaker.square.center()),
       speaker.heading.title,
       "{speaker.power} dB",
     ])
@@ -80,9 +79,9 @@ fn groups_table(plaza: Plaza, setting: Setting) -> Text {
     worst = setting.worst_spots[index]
     rows.push([
       "{letter(index)} {group.name}",
-      place(first),
-      place(last),
-      place(worst.point),
+      wording.place(first),
+      wording.place(last),
+      wording.place(worst.point),
       "{in_decibels(worst.lead)} dB",
       "{group.margin} dB",
     ])
@@ -96,7 +95,7 @@ fn windows_table(plaza: Plaza, setting: Setting) -> Text {
   for index, window in plaza.windows {
     rows.push([
       "#{index + 1} {window.name}",
-      place(window.square.center()),
+      wording.place(window.square.center()),
       "{in_decibels(setting.window_levels[index])} dB",
       "{window.limit} dB",
     ])

@@ -20,11 +20,7 @@ pub fn show(edit app: App, save_warning: Str = "") {
         (edit frame) => map.draw(edit frame, app.survey, app.cursor, app.shows_sound)
       ),
     )
-    ui.panel(
-      "Quietest setting",
-      width: :weighted(17),
-      () => ui.scroll("results", takes_focus: false, () => results.show(app.survey)),
-    )
+    ui.panel("Quietest setting", width: :weighted(17), () => results_panel(app))
   })
 
   if not save_warning.is_empty() {
@@ -38,6 +34,16 @@ pub fn show(edit app: App, save_warning: Str = "") {
   keys.handle(edit app)
   if app.shows_help { help.dialog(edit app.shows_help) }
   if app.hand is :naming(item) { name_dialog(edit app, item) }
+}
+
+fn results_panel(app: App) {
+  // Under a name of its own, a suggestion starts at the top, wherever she had scrolled to.
+  if app.hand is :suggestion {
+    changes = wording.changes(app.plaza, app.survey.plaza)
+    ui.scroll("suggestion", takes_focus: false, () => results.show(app.survey, changes))
+  } else {
+    ui.scroll("results", takes_focus: false, () => results.show(app.survey, []))
+  }
 }
 
 fn name_dialog(edit app: App, item: Item) {

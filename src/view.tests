@@ -4,7 +4,7 @@ import ./grid { Area, Extent }
 import ./map
 import ./model { crowded_plaza, roomy_plaza }
 import ./plaza { Name, Plaza, Speaker, Window }
-import ./puzzles { solved_example, speaker_in_row }
+import ./puzzles { facing_a_window, one_turn_short, solved_example, speaker_in_row }
 import ./sheet
 import ./survey { Survey }
 
@@ -389,7 +389,7 @@ test "an edge stops at a window, and at the largest map" {
 }
 
 // Each of these is one key. The arrows are there twice, since most changes need a few.
-const all_keys = "↑↓←→↑↓←→  \t\t\r\x1bgwsfxnrR+-<>uUv"
+const all_keys = "↑↓←→↑↓←→  \t\t\r\x1bgwsfaxnrR+-<>uUv"
 
 test "no keys leave a faulty drawing or an old verdict, and all can be undone" (
   choices: List<u8>,
@@ -432,6 +432,8 @@ test "v shows how loud the music is on open ground" {
 test "the help fits a small terminal, and keys don't reach the map behind it" {
   screen = screen_after(Plaza {}, "?")
   expect screen.contains("Shift") and screen.contains("escape close")
+  expect screen.contains("suggest an arrangement") and screen.contains("fix the speaker")
+  expect screen.contains("╭ Help") and screen.contains("and its limit")
   expect app_after(Plaza {}, "?w\x1b").plaza == Plaza {}
   expect not screen_after(Plaza {}, "??").contains("Shift")
 }
@@ -440,4 +442,93 @@ test "the results scroll to the last of many windows" {
   row_of_windows = "←".repeat(11) + "w→".repeat(21) + "↓↓g →\x1b"
   expect not screen_after(Plaza {}, row_of_windows).contains("#21")
   expect screen_after(Plaza {}, row_of_windows + "\x1b[6~").contains("#21")
+}
+
+test "a suggestion is on the map and in the figures, with its changes under the headline" {
+  screen = screen_after(one_turn_short(), "a")
+  expect screen.contains("B→b b b b") and screen.contains("keep") and screen.contains("escape drop")
+  expect panel_text(screen).starts_with(
+    "✓ This plan works Turn B (Tango) to face east. Group Dial Lead Need A Fan dance 10 6.8 6 "
+      + "B Tango 10 6.8 6 C Drum yangge 10 6.7 6"
+  )
+}
+
+test "a move is given in meters, as on the sheet" {
+  drawn = facing_a_window(52, false)
+  moved = drawn.with_speaker(0, Speaker { square: at(9, 3), heading: :south })
+  expect wording.changes(drawn, moved) == ["Move A to 19, 7 m, facing south."]
+  expect panel_text(screen_after(drawn, "a")).starts_with("✓ This plan works Move A to ")
+  expect panel_text(screen_after(facing_a_window(52, true), "a"))
+    .starts_with("✓ This plan works Turn A to face south. Group Dial Lead Need A 13 ")
+}
+
+test "a suggestion is kept with Space or Enter as one change, and dropped with Esc" {
+  expect app_after(one_turn_short(), "a").plaza == one_turn_short()
+  expect app_after(one_turn_short(), each("a ", "a\r", "a uU")).plaza == solved_example()
+  expect not screen_after(one_turn_short(), "a ").contains("Turn B")
+  expect screen_after(one_turn_short(), each("a\x1b", "a u")) == screen_after(one_turn_short(), "")
+  expect app_after(one_turn_short(), "a\x1bu").notice == "There's nothing to undo."
+}
+
+test "with a suggestion in hand, the keys that move or edit do nothing" {
+  // The cursor is on speaker B, and there's a change to undo and one to redo.
+  start = "+--u\t\t\t\ta"
+  key = each("↑↓←→hjkl\tgwsfaxnrR+=-<>uU".char_list())
+  expect screen_after(one_turn_short(), "{start}{key}").contains("Turn B")
+  expect screen_after(one_turn_short(), "{start}{key}") == screen_after(one_turn_short(), start)
+  expect app_after(one_turn_short(), "{start}{key} ").plaza == solved_example()
+}
+
+test "with a suggestion in hand, p and q are refused, and the help and the sound view work" {
+  app = app_after(one_turn_short(), each("ap", "aq"))
+  expect not app.wants_sheet and app.notice.starts_with("First put it down")
+  expect screen_after(one_turn_short(), "av").contains("55  56  #1  56  54  53  54")
+  expect screen_after(one_turn_short(), "a?").contains("Shift")
+  expect screen_after(one_turn_short(), "a?\x1b").contains("Turn B")
+}
+
+test "a suggestion's changes are in view at first, and it scrolls" {
+  var plaza = one_turn_short()
+  for column in 0..20 {
+    plaza.windows.push(Window { square: at(column, 18), limit: 80 })
+  }
+
+  expect screen_after(plaza, "\x1b[6~a").contains("Turn B")
+  expect screen_after(plaza, "a\x1b[6~").contains("#24")
+  expect screen_after(plaza, "a↓↓j") == screen_after(plaza, "a")
+}
+
+test "where there's no suggestion, nothing changes and the status line says why" {
+  var touching = example.plaza(), fixed_too_close = speaker_in_row(9)
+  touching.groups[0].area.south_east = at(13, 7)
+  fixed_too_close.groups[1].speaker.is_fixed = true
+  none_found = "No arrangement found. Try more room between the areas, or from the windows."
+  (plaza, reason) = each(
+    (Plaza {}, "There are no groups to arrange."),
+    (solved_example(), "This plan already works."),
+    (touching, "Not arranged: groups are too close."),
+    (fixed_too_close, "Not arranged: groups are too close."),
+    (facing_a_window(48, false), none_found),
+    (facing_a_window(48, true), none_found),
+  )
+
+  var app = App.new(plaza)
+  expect play(edit app, "a").lines()[21].trim_end() == reason
+  expect app.hand is :empty and app.plaza == plaza and app.survey.plaza == plaza
+}
+
+test "a fixed speaker doesn't stop a free one from being moved away from its area" {
+  var plaza = speaker_in_row(9)
+  plaza.groups[0].speaker.is_fixed = true
+  expect panel_text(screen_after(plaza, "a")).starts_with("✓ This plan works Move B to ")
+}
+
+test "a does nothing with something in hand" {
+  held = each("\t ", "\t\t ", "\ts", "g")
+  expect screen_after(one_turn_short(), held + "a") == screen_after(one_turn_short(), held)
+}
+
+test "all the hints fit, wherever the cursor is" {
+  screen = screen_after(example.plaza(), each("", "\tf", "\t\tf", "\x1b[Z"))
+  expect screen.contains("a arrange") and screen.contains("- less")
 }

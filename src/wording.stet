@@ -1,10 +1,13 @@
 // The sentences that explain a survey.
 import unicode
 import ./clashes { max_shortfall }
+import ./grid { Point }
 import ./plaza { Item, Plaza, letter }
 import ./sound { in_decibels, top_step }
 import ./spacing { Intrusion }
 import ./survey { Clash, Survey }
+
+pub fn place(point: Point) -> Text { "{point.east}, {point.south}" }
 
 pub fn group_title(plaza: Plaza, group: Size) -> Text {
   named(letter(group), plaza.groups[group].name)
@@ -64,6 +67,23 @@ fn clash_sentence(plaza: Plaza, clash: Clash) -> Text {
   }
 
   "{group_list(plaza, clash.groups)} {trouble}: {gap} dB short."
+}
+
+// A sentence for each speaker that a suggestion changes.
+pub fn changes(drawn: Plaza, suggested: Plaza) -> List<Text> {
+  var sentences = List<Text>()
+  for index, group in drawn.groups {
+    (title, speaker) = (group_title(drawn, index), suggested.groups[index].speaker)
+    if speaker.square != group.speaker.square {
+      sentences.push(
+        "Move {title} to {place(speaker.square.center())} m, facing {speaker.heading.title}."
+      )
+    } else if speaker.heading != group.speaker.heading {
+      sentences.push("Turn {title} to face {speaker.heading.title}.")
+    }
+  }
+
+  sentences
 }
 
 // What's under the cursor, and the numbers that the organizer set for it. If that's wider than
