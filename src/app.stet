@@ -12,6 +12,8 @@ pub type Hand =
   // A group's area reaches from this square to the cursor.
   | stretching(group: Size, anchor: Square)
   | naming(Item)
+  // Whoever runs the app looks for an arrangement meanwhile, and calls `finish_search`.
+  | searching
   // The survey is of a suggested arrangement, which can only be kept or dropped as a whole.
   | suggestion
 
@@ -51,7 +53,7 @@ pub fn App.selected(self) -> Item? {
   match @hand {
     :carrying(item) | :naming(item) => item
     :stretching(group, _) => :area(group)
-    :empty | :suggestion => @chosen else @survey.plaza.item_at(@cursor)
+    :empty | :searching | :suggestion => @chosen else @survey.plaza.item_at(@cursor)
   }
 }
 
@@ -80,7 +82,7 @@ pub fn App.step(edit self, heading: Heading) {
   var draft = copy @survey.plaza
   match @hand {
     :empty => @chosen = none
-    :naming(_) | :suggestion => return
+    :naming(_) | :searching | :suggestion => return
     :carrying(item) => {
       if not draft.slide(item, heading) { return }
       @survey = Survey.of(draft)
@@ -190,18 +192,25 @@ pub fn App.move_edge(edit self, strips: Int) {
   @change_to(draft)
 }
 
-pub fn App.arrange(edit self) {
-  if arrange.obstacle(@survey) is some(obstacle) {
-    @notice = match obstacle {
-      :no_groups => "There are no groups to arrange."
-      :already_works => "This plan already works."
-      :too_close => "Not arranged: groups are too close."
-    }
-
-    return
+pub fn App.start_search(edit self) {
+  match arrange.obstacle(@survey) {
+    none => @hand = :searching
+    some(:no_groups) => @notice = "There are no groups to arrange."
+    some(:already_works) => @notice = "This plan already works."
+    some(:too_close) => @notice = "Not arranged: groups are too close."
   }
+}
 
-  suggested = Answer.of(@plaza).suggested else {
+pub fn App.stop_search(edit self) {
+  if @hand is :searching { @hand = :empty }
+}
+
+// The answer to a search that was stopped is ignored.
+pub fn App.finish_search(edit self, answer: Answer) {
+  if @hand is not :searching or answer.drawn != @plaza { return }
+
+  suggested = answer.suggested else {
+    @hand = :empty
     @notice = "No arrangement found. Try more room between the areas, or from the windows."
     return
   }

@@ -15,6 +15,8 @@ const directions: List<(Key, Char, Heading)> = [
 const long_stride = 5
 
 pub fn handle(edit app: App) {
+  if app.hand is :searching { return while_searching(edit app) }
+
   // A notice stays until the next key, which still does what it always does.
   ui.intercept_keys(_ => {
     app.notice.clear()
@@ -78,7 +80,7 @@ fn with_empty_hand(edit app: App) {
   if ui.is_pressed(:char('U')) { app.redo() }
   if ui.is_pressed(:tab, help: "next") { app.select_next(1) }
   if ui.is_pressed(:tab, mods: :shift) { app.select_next(-1) }
-  if ui.is_pressed(:char('a'), help: "arrange") { app.arrange() }
+  if ui.is_pressed(:char('a'), help: "arrange") { app.start_search() }
   if ui.is_pressed(:char('p'), help: "print") { app.wants_sheet = true }
   if ui.is_pressed(:char('q'), help: "quit") { ui.quit() }
 }
@@ -92,4 +94,10 @@ fn while_holding(edit app: App) {
   if ui.is_pressed(:char('q')) or ui.is_pressed(:char('p')) {
     app.notice = "First put it down with Space, or back with Esc."
   }
+}
+
+fn while_searching(edit app: App) {
+  // Not even the results scroll, but Ctrl-C and the like are left to the terminal's loop.
+  ui.intercept_keys(event => event is not :key(:escape, :plain) | :key(:char(_), :ctrl))
+  if ui.is_pressed(:escape, help: "stop") { app.stop_search() }
 }

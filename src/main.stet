@@ -4,12 +4,14 @@
 import cli
 import io
 import screen_io { ScreenIo }
+import tasks
 import terminal
 import unicode
 import extra/term_ui as ui
 import ./app { App }
 import ./example
 import ./plaza { Plaza }
+import ./searcher { Desk, Searches }
 import ./sheet
 import ./storage { Storage }
 import ./survey { Survey }
@@ -89,20 +91,27 @@ fn file_name_key(path: Path) -> Text {
   unicode.name_key(whole.cut_last('/').1 else whole)
 }
 
+fn run_view(edit state: State) -> ui.Ending {
+  options = ui.Options { uses_mouse: false, uses_alt: false, redraw_on: searcher.answered }
+  ui.run(edit state, options, (edit draft, edit provider) => with ui.View = edit provider {
+    // These may change the warning and what's in hand, so they come before those are drawn.
+    autosave(edit draft)
+    searcher.keep_up_with(edit draft.app)
+    view.show(edit draft.app, draft.save_warning)
+    if replace(edit draft.app.wants_sheet, false) {
+      // This puts back a file that's missing, or warns that the file isn't what's printed.
+      save_or_warn(edit draft)
+      draft.app.notice = write_sheet(draft) catch e { "Not printed: {e}" }
+    }
+  })
+}
+
 // Takes over the terminal, runs the view until it ends, and then puts the terminal back.
 fn run_on_screen(edit state: State) -> ui.Ending {
   (ending, received) = terminal.full_screen(time_to_stop, screen => with ScreenIo = screen.io() {
-    options = ui.Options { uses_mouse: false, uses_alt: false }
-    ui.run(edit state, options, (edit draft, edit provider) => with ui.View = edit provider {
-      // This may clear the warning, so it comes before that's drawn.
-      autosave(edit draft)
-      view.show(edit draft.app, draft.save_warning)
-      if replace(edit draft.app.wants_sheet, false) {
-        // This puts back a file that's missing, or warns that the file isn't what's printed.
-        save_or_warn(edit draft)
-        draft.app.notice = write_sheet(draft) catch e { "Not printed: {e}" }
-      }
-    })
+    with Searches = Desk {} {
+      tasks.cancel_when(() => run_view(edit state), () => searcher.serve())
+    }
   })
 
   // If a signal stopped the program, it exits by that signal once main has returned.

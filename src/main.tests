@@ -8,7 +8,7 @@ import extra/tui
 import ./example { at }
 import ./grid { Area }
 import ./plaza { Group, Speaker, Window }
-import ./puzzles { solved_example, speaker_among_dancers, speaker_in_row }
+import ./puzzles { one_turn_short, solved_example, speaker_among_dancers, speaker_in_row }
 
 with Env = FakeEnv { vars: Map(), arguments: ["plaza.json"] },
   Fs, Disk, FileInfo, FileControl = FakeDisk.new(),
@@ -455,4 +455,24 @@ test "p leaves the last sheet alone until the speaker is moved away, and the mov
 
   expect code == 0 and Storage.open("plaza.json").saved == speaker_in_row(9)
   expect io.read_text("arrangement.txt") == sheet.of(Survey.of(speaker_in_row(11)))
+}
+
+test "Ctrl-C drops a search or a suggestion" {
+  run_as_written()
+  put_in_file(one_turn_short())
+  Stdin.after(1s, "a")
+  Stdin.after(each(1s, 2s), "\x03")
+  expect main() == 130 and Storage.open("plaza.json").saved == one_turn_short()
+}
+
+test "a search that's stopped and begun again is answered for the drawing as it is then" {
+  run_as_written()
+  put_in_file(one_turn_short())
+  Stdin.after(500ms, each("-a", "-a\x1ba", "a\x1b-a"))
+  Stdin.after(2s, " q")
+  expect main_while(() => {
+    expect screen_text().contains("Turn B (Tango) to face east.")
+  }) == 0
+
+  expect Storage.open("plaza.json").saved == Plaza { ..solved_example(), street_noise: 49 }
 }

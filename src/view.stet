@@ -55,8 +55,9 @@ fn name_dialog(edit app: App, item: Item) {
 }
 
 fn status_line(app: App) {
-  if not app.notice.is_empty() {
-    return ui.text(app.notice, style: Style { color: :yellow, bold: true })
+  notice: Str = if app.hand is :searching { "Searching… Esc stops it." } else { app.notice }
+  if not notice.is_empty() {
+    return ui.text(notice, style: Style { color: :yellow, bold: true })
   }
 
   ui.row(gap: 1, () => {

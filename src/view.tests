@@ -1,4 +1,5 @@
 // A Session runs the view with no terminal.
+import ./arrange { Answer }
 import ./example { at }
 import ./grid { Area, Extent }
 import ./map
@@ -8,13 +9,19 @@ import ./puzzles { facing_a_window, one_turn_short, solved_example, speaker_in_r
 import ./sheet
 import ./survey { Survey }
 
-// In these tests' keys, the arrow characters stand for the arrow keys.
-fn play(edit app: App, keys: Str, size: (Int, Int) = (80, 24)) -> Text {
+// In these tests' keys, the arrow characters stand for the arrow keys. A search is over before the
+// next key, unless `is_slow`, and then it goes on until the test finishes it.
+fn play(edit app: App, keys: Str, size: (Int, Int) = (80, 24), is_slow: Bool = false) -> Text {
   var session = ui.Session.new(size)
   typed =
     keys.replace("↑", "\x1b[A").replace("↓", "\x1b[B").replace("→", "\x1b[C").replace("←", "\x1b[D")
   session.send_keys(typed, uses_alt: false)
-  session.render((edit provider) => with ui.View = edit provider { show(edit app) }).text()
+  frame = session.render((edit provider) => with ui.View = edit provider {
+    if app.hand is :searching and not is_slow { app.finish_search(Answer.of(app.plaza)) }
+    show(edit app)
+  })
+
+  frame.text()
 }
 
 fn screen_after(plaza: Plaza, keys: Str) -> Text {
@@ -487,12 +494,17 @@ test "with a suggestion in hand, p and q are refused, and the help and the sound
   expect screen_after(one_turn_short(), "a?\x1b").contains("Turn B")
 }
 
-test "a suggestion's changes are in view at first, and it scrolls" {
+fn plaza_that_scrolls() -> Plaza {
   var plaza = one_turn_short()
   for column in 0..20 {
     plaza.windows.push(Window { square: at(column, 18), limit: 80 })
   }
 
+  plaza
+}
+
+test "a suggestion's changes are in view at first, and it scrolls" {
+  plaza = plaza_that_scrolls()
   expect screen_after(plaza, "\x1b[6~a").contains("Turn B")
   expect screen_after(plaza, "a\x1b[6~").contains("#24")
   expect screen_after(plaza, "a↓↓j") == screen_after(plaza, "a")
@@ -526,6 +538,28 @@ test "a fixed speaker doesn't stop a free one from being moved away from its are
 test "a does nothing with something in hand" {
   held = each("\t ", "\t\t ", "\ts", "g")
   expect screen_after(one_turn_short(), held + "a") == screen_after(one_turn_short(), held)
+}
+
+test "during a search the status line says so, and other keys than Esc do nothing" {
+  var app = App.new(plaza_that_scrolls())
+  screen = play(edit app, "\t\ta", is_slow: true)
+  expect screen.lines()[21].trim_end() == "Searching… Esc stops it."
+
+  key = each("↑↓←→hjkl\t \rgwsfaxnrR+=-<>uUvpq?".char_list().map(char => "{char}") + ["\x1b[6~"])
+  expect play(edit app, key, is_slow: true) == screen
+  expect app.plaza == plaza_that_scrolls() and not app.wants_sheet and not app.shows_sound
+}
+
+test "Esc stops a search, and its answer is then ignored, even during the next one" {
+  answer = Answer.of(one_turn_short())
+  var app = App.new(one_turn_short())
+  expect play(edit app, "a\x1b", is_slow: true) == screen_after(one_turn_short(), "")
+  app.finish_search(answer)
+  expect app.hand is :empty and play(edit app, "u").contains("There's nothing to undo.")
+
+  _ = play(edit app, "-a", is_slow: true)
+  app.finish_search(answer)
+  expect app.hand is :searching and app.survey.plaza == app.plaza
 }
 
 test "all the hints fit, wherever the cursor is" {
