@@ -1,9 +1,13 @@
 // Suggests places and headings for the speakers, so that the plan works.
 import ./grid { Area, Heading, Square }
+import ./joint
 import ./plaza { Plaza, Speaker }
 import ./sound { Step }
 import ./spacing
 import ./survey { Survey }
+
+// How often the search for several changes starts afresh before it gives up.
+const usual_attempts = 20
 
 // Why there's no point in searching.
 pub type Obstacle = no_groups | already_works | too_close
@@ -24,8 +28,13 @@ pub fn obstacle(survey: Survey) -> Obstacle? {
   if is_stuck { :too_close } else { none }
 }
 
-pub fn Answer.of(take drawn: Plaza) -> Answer {
-  suggested = best_remedy(drawn).map(remedy => drawn.with_speaker(remedy.group, remedy.speaker))
+pub fn Answer.of(take drawn: Plaza, attempts: Size = usual_attempts) -> Answer {
+  suggested = if best_remedy(drawn) is some(remedy) {
+    drawn.with_speaker(remedy.group, remedy.speaker)
+  } else {
+    several_changes(drawn, attempts)
+  }
+
   Answer { drawn, suggested }
 }
 
@@ -77,4 +86,41 @@ fn best_remedy(plaza: Plaza) -> Remedy? {
   }
 
   best
+}
+
+fn several_changes(drawn: Plaza, attempts: Size) -> Plaza? {
+  if drawn.groups.size < 2 { return none }
+
+  usable = List.filled_by(
+    drawn.groups.size,
+    group => choices(drawn, group).filter(speaker => has_room(drawn, group, speaker.square)),
+  )
+  proposed = try joint.arrangement(drawn, usable, attempts)
+  if accepted_dials(proposed) is none { none } else { without_needless_changes(drawn, proposed) }
+}
+
+// A speaker here would be on no window, and clear of the other groups' areas.
+fn has_room(plaza: Plaza, group: Size, square: Square) -> Bool {
+  for other in 0..plaza.groups.size {
+    if other != group and Area.between(square, square).touches(plaza.groups[other].area) {
+      return false
+    }
+  }
+
+  not plaza.windows.any(window => window.square == square)
+}
+
+// Putting one speaker back can make another's change needless, so it goes round until none is.
+fn without_needless_changes(drawn: Plaza, take suggested: Plaza) -> Plaza {
+  loop {
+    var is_settled = true
+    for index, group in drawn.groups {
+      if suggested.groups[index].speaker == group.speaker { continue }
+
+      draft = suggested.with_speaker(index, group.speaker)
+      if accepted_dials(draft) is not none { (suggested, is_settled) = (draft, false) }
+    }
+
+    if is_settled { return suggested }
+  }
 }

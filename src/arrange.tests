@@ -1,6 +1,7 @@
 import ./example { at }
-import ./model { crowded_plaza, model_choices }
-import ./puzzles { facing_a_window, one_turn_short, solved_example, speaker_in_row }
+import ./model { crowded_plaza, model_choices, roomy_plaza }
+import ./plaza { Window }
+import ./puzzles { facing_a_window, one_turn_short, six_groups, solved_example, speaker_in_row }
 import ./survey { Survey }
 
 fn suggestion(drawn: Plaza) -> Plaza? { Answer.of(drawn).suggested }
@@ -81,4 +82,64 @@ test "if one change is enough, the suggestion is the best that surveying them al
   }
 
   expect remedied >= 5
+}
+
+// The suggestion is accepted, makes only changes that are allowed, and needs each of them.
+fn check_suggestion(drawn: Plaza, suggested: Plaza) {
+  expect dials_of(suggested) is not none
+  var restored = copy suggested
+  for group in changed_groups(drawn, suggested) {
+    speaker = drawn.groups[group].speaker
+    expect model_choices(drawn, group).has(suggested.groups[group].speaker)
+    expect dials_of(suggested.with_speaker(group, speaker)) is none
+    restored.groups[group].speaker = speaker
+  }
+
+  expect restored == drawn
+}
+
+test "the sample needs all three speakers changed, and always gets the same answer" {
+  suggested = suggestion(example.plaza()) else panic("113 arrangements work")
+  check_suggestion(example.plaza(), suggested)
+  expect changed_groups(example.plaza(), suggested) == [0, 1, 2]
+  expect suggestion(example.plaza()) == suggested
+}
+
+test "six groups that clash are arranged" {
+  set_time_limit(120s)
+  var known = six_groups()
+  known.groups[0].speaker = Speaker { square: at(10, 13), heading: :north }
+  known.groups[1].speaker = Speaker { square: at(26, 13), heading: :north }
+  known.groups[3].speaker = Speaker { square: at(13, 26), heading: :west }
+  known.groups[4].speaker = Speaker { square: at(27, 21), heading: :south }
+  known.groups[5].speaker = Speaker { square: at(43, 21), heading: :south }
+  expect dials_of(known) == [12, 12, 12, 13, 12, 13]
+
+  check_suggestion(six_groups(), suggestion(six_groups()) else panic("an arrangement is known"))
+}
+
+test "two speakers that are too close are both moved, unless one has nowhere to go" {
+  var drawn = speaker_in_row(9)
+  drawn.groups[0].speaker.square = at(5, 15)
+  check_suggestion(drawn, suggestion(drawn) else panic("two moves are enough"))
+
+  around_b = Area.between(at(4, 14), at(6, 16)).squares().filter(square => square != at(5, 15))
+  drawn.windows = around_b.map(square => Window { square, limit: 80 })
+  expect drawn.fault() is none and suggestion(drawn) is none
+}
+
+test "any suggestion is accepted, is allowed and has no needless change" {
+  set_time_limit(120s)
+  is_crowded = each(false, true)
+  var with_several = 0
+  for seed in 0..60 {
+    drawn = if is_crowded { partly_fixed_plaza(u64(seed)) } else { roomy_plaza(u64(seed)) }
+    if obstacle(Survey.of(drawn)) is not none { continue }
+
+    suggested = Answer.of(drawn, 1).suggested else continue
+    check_suggestion(drawn, suggested)
+    if changed_groups(drawn, suggested).size > 1 { with_several += 1 }
+  }
+
+  expect with_several >= 2
 }

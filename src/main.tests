@@ -5,6 +5,7 @@ import system { FakeDisk, FakeEnv, FakeLog, FakeStdin, FakeStdout }
 import tasks
 import unix { FakeStderr, FakeTerminal }
 import extra/tui
+import ./arrange { Answer }
 import ./example { at }
 import ./grid { Area }
 import ./plaza { Group, Speaker, Window }
@@ -151,7 +152,7 @@ test "the sheet doesn't take the place of a file that's yet to be saved" {
 }
 
 // Runs main, while someone else does something after a second.
-fn main_while(meddle: fn() fails io.Error) -> u8 {
+fn main_while<E>(meddle: fn() fails E) -> u8 {
   (code, _) = tasks.all(
     () => main(),
     () => {
@@ -475,4 +476,52 @@ test "a search that's stopped and begun again is answered for the drawing as it 
   }) == 0
 
   expect Storage.open("plaza.json").saved == Plaza { ..solved_example(), street_noise: 49 }
+}
+
+// Types one of these each second, beginning just after `main_while` starts to meddle.
+fn type_in_turn(turns: [Str]) {
+  for at, keys in turns { Stdin.after(1500ms + 1s * at, keys) }
+}
+
+fn next_screen() -> Text {
+  _ = tasks.sleep(1s)
+  screen_text()
+}
+
+fn in_file() -> Plaza? { Storage.open("plaza.json").saved }
+
+test "a suggestion for the sample is saved and printed only once it's kept, and u takes it back" {
+  run_as_written()
+  put_in_file(example.plaza())
+  type_in_turn(["a", "p", "q", "\x1b", "a", " p", "a", "u", "q"])
+  code = main_while(() => {
+    first = next_screen()
+    expect first.contains("✓ This plan works")
+      and first.count("│Move ") + first.count("│Turn ") == 3
+    expect next_screen().contains("First put it down") and not io.exists("arrangement.txt")
+    expect next_screen().contains("First put it down") and in_file() == example.plaza()
+    expect next_screen().contains("✗ No setting works")
+    expect next_screen() == first
+
+    expect next_screen().contains("ready to print")
+    kept = in_file() else panic("it's saved")
+    expect io.read_text("arrangement.txt") == sheet.of(Survey.of(kept))
+    expect next_screen().contains("This plan already works.")
+    expect next_screen().contains("✗ No setting works") and in_file() == example.plaza()
+  })
+
+  expect code == 0
+}
+
+test "the sample can't be arranged while speaker A is fixed" {
+  set_time_limit(120s)
+  run_as_written()
+  put_in_file(example.plaza())
+  type_in_turn(["\t\tfa", "q"])
+  none_found = "No arrangement found. Try more room between the areas, or from the windows."
+  expect main_while(() => { expect next_screen().contains(none_found) }) == 0
+
+  type_in_turn(["\t\t", "fa", " q"])
+  expect main_while(() => { expect next_screen().contains("power 100 dB, fixed") }) == 0
+  expect in_file() == Answer.of(example.plaza()).suggested
 }

@@ -1,7 +1,8 @@
 // What the organizer draws: the groups' areas, their speakers and the windows. The numbers here are
 // the ones that she sets, in whole decibels.
 import json { Json }
-import ./grid { Area, Extent, Heading, Side, Square }
+import ./grid { Area, Extent, Heading, Point, Side, Square }
+import ./sound { tenths_per_decibel }
 
 // Each group is a letter on the map.
 const letters = "ABCDEFGHIJKLMNOPQRSTUVWXYZ"
@@ -38,6 +39,11 @@ pub type Item = area(Size) | speaker(Size) | window(Size)
 pub type Fault = too_many_groups | off_the_map(Item) | overlap(Item, Item)
 
 pub fn letter(group: Size) -> Str { letters[group..group + 1] }
+
+// Its level at a point, in tenths of a decibel, at the top of its dial.
+pub fn Speaker.level_at(self, point: Point) -> Int {
+  @power * tenths_per_decibel - sound.loss(@square.center(), @heading, point)
+}
 
 // The group that an area or a speaker belongs to.
 pub fn Item.group(self) -> Size? {

@@ -2,7 +2,7 @@
 import random
 import ./dials { Dancers, Level, Neighbor, Puzzle, Spot }
 import ./example { at }
-import ./grid { Area, Square }
+import ./grid { Area, Extent, Square }
 import ./plaza { Group, Loudness, Plaza, Speaker, Window }
 import ./sound { Step }
 
@@ -32,6 +32,22 @@ pub fn facing_a_window(limit: Loudness, is_fixed: Bool) -> Plaza {
       },
     ],
     windows: [Window { square: at(9, 0), limit }],
+  }
+}
+
+// Six groups of 10 × 10 m that clash, and that no one change is enough for.
+pub fn six_groups() -> Plaza {
+  corners = [at(8, 8), at(24, 8), at(40, 8), at(8, 22), at(24, 22), at(40, 22)]
+  Plaza {
+    extent: Extent { columns: 53, rows: 35 },
+    groups: corners.map(corner => Group {
+      area: Area.between(corner, at(corner.column + 4, corner.row + 4)),
+      speaker: Speaker { square: at(corner.column - 1, corner.row + 2), heading: :east },
+    }),
+    windows: [at(26, 0), at(26, 34), at(0, 17), at(52, 17)].map(square => Window {
+      square,
+      limit: 58,
+    }),
   }
 }
 

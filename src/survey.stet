@@ -163,7 +163,7 @@ pub fn Survey.music_level(self, point: Point) -> Int? {
 }
 
 // Dancers are taken to stand at every meter of their area, including its edges and corners.
-fn dancing_points(area: Area) -> List<Point> {
+pub fn dancing_points(area: Area) -> List<Point> {
   claim every point: Point { result.has(point) == is_danced_on(area, point) }
 
   (first, last) = area.corners()
@@ -211,13 +211,7 @@ spec fn are_spots_at(spots: [Spot], plaza: Plaza, points: [Point]) -> Bool {
 fn spot_at(plaza: Plaza, point: Point) -> Spot {
   claim is_spot_at(result, plaza, point)
 
-  Spot {
-    levels: plaza.groups.map(group => {
-      speaker = group.speaker
-      loss = sound.loss(speaker.square.center(), speaker.heading, point)
-      dials.Level(speaker.power * tenths_per_decibel - loss)
-    }),
-  }
+  Spot { levels: plaza.groups.map(group => dials.Level(group.speaker.level_at(point))) }
 }
 
 fn puzzle_for(plaza: Plaza) -> Puzzle {

@@ -10,14 +10,14 @@ import ./sheet
 import ./survey { Survey }
 
 // In these tests' keys, the arrow characters stand for the arrow keys. A search is over before the
-// next key, unless `is_slow`, and then it goes on until the test finishes it.
+// next key, after one attempt, unless `is_slow`, and then it goes on until the test finishes it.
 fn play(edit app: App, keys: Str, size: (Int, Int) = (80, 24), is_slow: Bool = false) -> Text {
   var session = ui.Session.new(size)
   typed =
     keys.replace("↑", "\x1b[A").replace("↓", "\x1b[B").replace("→", "\x1b[C").replace("←", "\x1b[D")
   session.send_keys(typed, uses_alt: false)
   frame = session.render((edit provider) => with ui.View = edit provider {
-    if app.hand is :searching and not is_slow { app.finish_search(Answer.of(app.plaza)) }
+    if app.hand is :searching and not is_slow { app.finish_search(Answer.of(app.plaza, 1)) }
     show(edit app)
   })
 
