@@ -1,50 +1,24 @@
-// Types into the built program, PROGRAM, on a terminal of its own, and checks what it draws.
+// Types into the built program, and checks what it draws.
 //
 // Keep this to starting, a key or two and quitting. Test whole screens with a ui.Session.
-import exec
 import io
-import net
-import settings
-import tasks
-import extra/tui
-
-// Plays the program's output on `screen`, which is a terminal emulator, until that shows `text`.
-fn wait_for(terminal: net.Conn, edit screen: tui.Pane, text: Str) {
-  while not screen.frame(0).text().contains(text) {
-    output = tasks.limit_waits(10s, () => terminal.next()) catch _ { none }
-    _ = screen.push(output else panic("it didn't show {text}, but {screen.frame(0).text()}"))
-  }
-}
+import ./session
 
 fn main() {
-  program = settings.program("PROGRAM") else panic("PROGRAM isn't set")
-  options = exec.Start {
-    input: :terminal,
-    output: :terminal,
-    rows: 24,
-    columns: 80,
-    input_permit: exec.any_input(),
-  }
-
-  :started(child) = exec.start("{program} plaza.json", options) else panic("it didn't start")
-  terminal = Exec.stream(child, :input) else panic("it has no terminal")
-  var screen = tui.Pane.new(80, 24, 0)
-  wait_for(terminal, edit screen, "To draw a group")
+  var run = session.start()
+  run.wait_for("To draw a group")
 
   // A group with its speaker to the west, and a window in front of it.
-  terminal.add("gllj hR lllllw".bytes)
-  wait_for(terminal, edit screen, "No setting works")
+  run.press("gllj hR lllllw")
+  run.wait_for("No setting works")
 
   // The window is carried to behind the speaker.
-  terminal.add(" hhhhhhhhh ".bytes)
-  wait_for(terminal, edit screen, "This plan works")
-  terminal.add("p".bytes)
-  wait_for(terminal, edit screen, "ready to print")
-  terminal.add("q".bytes)
-
-  // Read to the end, since it can't end while the terminal's buffer is full.
-  while tasks.limit_waits(10s, () => terminal.next()) is not none {}
-  if not exec.wait_for_end(child) is :exited(0) { panic("it didn't end cleanly") }
+  run.press(" hhhhhhhhh ")
+  run.wait_for("This plan works")
+  run.press("p")
+  run.wait_for("ready to print")
+  run.press("q")
+  run.wait_for_exit(0)
   if not io.read_text("arrangement.txt").contains("A→a") { panic("the sheet isn't the new plan") }
   if not io.read_text("plaza.json").contains(`"column": 6`) { panic("the last move wasn't saved") }
 }
