@@ -4,6 +4,7 @@ import unicode
 import ./arrange { Answer }
 import ./grid { Area, Heading, Square }
 import ./plaza { Group, Item, Name, Plaza, Speaker, Window }
+import ./rules { is_accepted, is_rearranged }
 import ./survey { Survey }
 
 pub type Hand =
@@ -36,11 +37,20 @@ pub type App {
   pub typed_name: Text = "",
 }
   // **The verdict is never out of date.** With nothing in hand, it's for the drawing that's saved.
-  claim if @hand is :empty { @survey.plaza == @plaza }
+  claim if @hand is :empty | :searching { @survey.plaza == @plaza }
+  // **A suggestion that's shown is an accepted plan,** and changes the drawing only as it may.
+  claim if @hand is :suggestion {
+    is_accepted(@survey.plaza) and is_rearranged(@plaza, @survey.plaza)
+  }
   // **Whatever is saved passes the check that loading makes,** even after an undo or a redo.
   claim @plaza.fault() is none
   claim every version in @past { version.value.fault() is none }
   claim every version in @future { version.value.fault() is none }
+
+// Nothing new is to be saved, undone or redone.
+spec fn App.has_history_of(self, earlier: App) -> Bool {
+  @plaza == earlier.plaza and identical(@past, earlier.past) and identical(@future, earlier.future)
+}
 
 pub fn App.new(plaza: Plaza) -> App {
   require plaza.fault() is none
@@ -137,6 +147,13 @@ pub fn App.remove(edit self, item: Item) {
 }
 
 pub fn App.put_down(edit self) {
+  // A suggestion is kept as a whole, and one undo takes it all back.
+  claim if old @hand is :suggestion {
+    @hand is :empty
+      and @plaza == (old @survey).plaza
+      and (@plaza == old @plaza or (@past.last() is some(version) and version.value == old @plaza))
+  }
+
   if not @allows(@survey.plaza) { return }
 
   first_new_group = @plaza.groups.size
@@ -151,6 +168,8 @@ pub fn App.put_down(edit self) {
 }
 
 pub fn App.put_back(edit self) {
+  claim @has_history_of(old self)
+
   @hand = :empty
   @survey = Survey.of(@plaza)
   if @chosen is some(item) { @choose(item) }
@@ -193,6 +212,10 @@ pub fn App.move_edge(edit self, strips: Int) {
 }
 
 pub fn App.start_search(edit self) {
+  require @hand is :empty
+
+  claim @has_history_of(old self)
+
   match arrange.obstacle(@survey) {
     none => @hand = :searching
     some(:no_groups) => @notice = "There are no groups to arrange."
@@ -202,11 +225,18 @@ pub fn App.start_search(edit self) {
 }
 
 pub fn App.stop_search(edit self) {
+  claim @has_history_of(old self)
+
   if @hand is :searching { @hand = :empty }
 }
 
 // The answer to a search that was stopped is ignored.
 pub fn App.finish_search(edit self, answer: Answer) {
+  claim @has_history_of(old self)
+  claim if old @hand is :searching and answer.drawn == @plaza and answer.suggested is some(found) {
+    @hand is :suggestion and @survey.plaza == found
+  }
+
   if @hand is not :searching or answer.drawn != @plaza { return }
 
   suggested = answer.suggested else {
@@ -245,10 +275,10 @@ pub fn App.finish_naming(edit self, item: Item) {
 
 // A change to something that's in hand isn't finished until it's put down.
 fn App.change_to(edit self, take draft: Plaza) {
-  if @hand is not :empty {
-    @survey = Survey.of(draft)
-  } else if @allows(draft) {
-    @finish_change(Survey.of(draft))
+  match @hand {
+    :empty => if @allows(draft) { @finish_change(Survey.of(draft)) }
+    :carrying(_) | :stretching(_, _) | :naming(_) => @survey = Survey.of(draft)
+    :searching | :suggestion => {}
   }
 }
 
@@ -268,19 +298,25 @@ fn App.finish_change(edit self, take survey: Survey) {
 }
 
 pub fn App.undo(edit self) {
+  require @hand is :empty
+
+  claim if (old @past).last() is some(version) { @plaza == version.value }
+
   earlier = @past.pop() else return @notice.add("There's nothing to undo.")
   @future.push(Frozen.of(@plaza))
   @go_back_to(earlier.value)
 }
 
 pub fn App.redo(edit self) {
+  require @hand is :empty
+
   later = @future.pop() else return @notice.add("There's nothing to redo.")
   @past.push(Frozen.of(@plaza))
   @go_back_to(later.value)
 }
 
 fn App.go_back_to(edit self, version: Plaza) {
-  proved require version.fault() is none
+  proved require version.fault() is none and @hand is :empty
 
   @plaza = version
   @survey = Survey.of(version)

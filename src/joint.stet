@@ -44,8 +44,8 @@ type Search {
   heeded: List<Heeded> = [],
 }
 
-// Returns the plaza with one of its choices for each group's speaker.
-pub fn arrangement(plaza: Plaza, take choices: List<List<Speaker>>, attempts: Size) -> Plaza? {
+// Returns the position of one of each group's choices.
+pub fn arrangement(plaza: Plaza, take choices: List<List<Speaker>>, attempts: Size) -> List<Size>? {
   if choices.any(speakers => speakers.is_empty()) { return none }
 
   var search = Search { plaza, choices }, rng = random.new(0)
@@ -59,7 +59,7 @@ pub fn arrangement(plaza: Plaza, take choices: List<List<Speaker>>, attempts: Si
   }
 
   for _ in 0..attempts {
-    if search.attempt(edit rng) { return search.arranged() }
+    if search.attempt(edit rng) { return search.picks.map(pick => pick.choice) }
   }
 
   none
@@ -131,12 +131,6 @@ fn Search.worst_served(self) -> List<Listener> {
 }
 
 fn Search.speaker(self, group: Size) -> Speaker { @choices[group][@picks[group].choice] }
-
-fn Search.arranged(self) -> Plaza {
-  var arranged = copy @plaza
-  for index, edit group in arranged.groups { group.speaker = @speaker(index) }
-  arranged
-}
 
 fn Search.excess_for(self, listener: Listener) -> F64 {
   @balance(listener.need, none, group => @speaker(group).level_at(listener.point)).excess()

@@ -141,6 +141,13 @@ pub fn Plaza.slide(edit self, item: Item, heading: Heading) -> Bool {
 }
 
 pub fn Plaza.with_speaker(self, group: Size, speaker: Speaker) -> Plaza {
+  require group < @groups.size
+
+  claim result == Plaza { ..self, groups: result.groups } and result.groups.size == @groups.size
+  claim every index, was in @groups {
+    result.groups[index] == if index == group { Group { ..was, speaker } } else { was }
+  }
+
   var changed = copy self
   changed.groups[group].speaker = speaker
   changed

@@ -6,7 +6,7 @@
 import ./clashes { Relief, are_groups, is_named, max_shortfall }
 import ./dials { is_no_louder }
 import ./grid { Area, Heading, Point, Square }
-import ./plaza { Plaza, Speaker, Window }
+import ./plaza { Group, Plaza, Speaker, Window }
 import ./sound { Step, energy, energy_at, max_level }
 
 // A square is 2 m wide, and a speaker or a window is in the middle of its own.
@@ -44,6 +44,17 @@ pub spec fn are_too_close(plaza: Plaza) -> Bool {
     any second, other in plaza.groups {
       first != second
         and (areas_touch(one.area, other.area) or is_on_or_beside(other.area, one.speaker.square))
+    }
+  }
+}
+
+// Areas touch, or a speaker that's too close to another group's area is fixed.
+pub spec fn stay_too_close(plaza: Plaza) -> Bool {
+  any first, one in plaza.groups {
+    any second, other in plaza.groups {
+      first != second
+        and (areas_touch(one.area, other.area)
+          or (one.speaker.is_fixed and is_on_or_beside(other.area, one.speaker.square)))
     }
   }
 }
@@ -187,6 +198,53 @@ pub spec fn is_always_disturbed(plaza: Plaza, window: Window) -> Bool {
   }
 }
 
+// The drawing could be put down, no groups in it are too close, and these dials work.
+pub spec fn is_accepted_at(plaza: Plaza, dials: [Step]) -> Bool {
+  plaza.fault() is none and not are_too_close(plaza) and plan_works(plaza, dials)
+}
+
+pub spec fn is_accepted(plaza: Plaza) -> Bool {
+  any dials: List<Step> { is_accepted_at(plaza, dials) }
+}
+
+// A suggestion leaves a speaker where it stands, or moves a free one to a square of the map that's
+// outside its own area and touches it.
+pub spec fn may_stand(plaza: Plaza, group: Group, square: Square) -> Bool {
+  square == group.speaker.square
+    or (not group.speaker.is_fixed
+      and square.column < plaza.extent.columns
+      and square.row < plaza.extent.rows
+      and is_on_or_beside(group.area, square)
+      and not is_square_of(group.area, square))
+}
+
+// A suggestion may make this of a group's speaker, with any heading.
+pub spec fn is_allowed(plaza: Plaza, group: Group, speaker: Speaker) -> Bool {
+  may_stand(plaza, group, speaker.square)
+    and speaker.power == group.speaker.power
+    and speaker.is_fixed == group.speaker.is_fixed
+}
+
+// Nothing differs but the speakers, and they only as a suggestion may change them.
+pub spec fn is_rearranged(drawn: Plaza, suggested: Plaza) -> Bool {
+  suggested.extent == drawn.extent
+    and suggested.street_noise == drawn.street_noise
+    and suggested.windows == drawn.windows
+    and suggested.groups.size == drawn.groups.size
+    and every index, group in drawn.groups {
+      suggested.groups[index] == Group { ..group, speaker: suggested.groups[index].speaker }
+        and is_allowed(drawn, group, suggested.groups[index].speaker)
+    }
+}
+
+// Putting any changed speaker back as it was would spoil the plan.
+pub spec fn needs_every_change(drawn: Plaza, suggested: Plaza) -> Bool {
+  suggested.groups.size == drawn.groups.size and every index, group in drawn.groups {
+    suggested.groups[index].speaker == group.speaker
+      or not is_accepted(suggested.with_speaker(index, group.speaker))
+  }
+}
+
 // **The harm.** Whatever the sums say, in a plan that works no dancer hears another group's song as
 // loud as her own.
 pub proof fn nobody_is_drowned_out(
@@ -249,5 +307,17 @@ pub proof fn touching_areas_never_work(plaza: Plaza, one: Size, other: Size, poi
       nobody_is_drowned_out(plaza, dials, one, other, point)
       nobody_is_drowned_out(plaza, dials, other, one, point)
     }
+  }
+}
+
+// **The harm of a suggestion.** It never takes a speaker from its socket, or puts one where any
+// group dances.
+pub proof fn nobody_trips(drawn: Plaza, suggested: Plaza, group: Size) {
+  require is_rearranged(drawn, suggested) and is_accepted(suggested) and group < drawn.groups.size
+
+  spec square = suggested.groups[group].speaker.square
+  claim if square != drawn.groups[group].speaker.square {
+    not drawn.groups[group].speaker.is_fixed
+      and every dancers in drawn.groups { not is_square_of(dancers.area, square) }
   }
 }

@@ -95,7 +95,7 @@ spec fn nearest(area: Area, square: Square) -> Square {
 }
 
 // Comparing corners comes to the same as trying every pair of squares.
-proof fn touching_by_squares(one: Area, other: Area) {
+pub proof fn touching_by_squares(one: Area, other: Area) {
   claim one.touches(other) == areas_touch(one, other)
 
   // If any two squares touch, these do.
@@ -117,6 +117,28 @@ proof fn closeness_is_an_intrusion(plaza: Plaza) {
         or is_real(plaza, Intrusion { intruder: :area, group, neighbor })
         or is_real(plaza, Intrusion { intruder: :area, group: neighbor, neighbor: group })
         or is_real(plaza, Intrusion { intruder: :speaker, group, neighbor })
+    }
+  }
+}
+
+pub proof fn staying_close_is_listed(plaza: Plaza, found: [Intrusion]) {
+  require are_the_intrusions(plaza, found)
+
+  claim if rules.stay_too_close(plaza) {
+    any one in found {
+      one.intruder is :area
+        or (plaza.groups.get(one.group) is some(group) and group.speaker.is_fixed)
+    }
+  }
+
+  prove every group, one in plaza.groups {
+    every neighbor, other in plaza.groups {
+      group == neighbor
+        or ((not areas_touch(one.area, other.area)
+            or found.has(Intrusion { intruder: :area, group, neighbor })
+            or found.has(Intrusion { intruder: :area, group: neighbor, neighbor: group }))
+          and (not is_on_or_beside(other.area, one.speaker.square)
+            or found.has(Intrusion { intruder: :speaker, group, neighbor })))
     }
   }
 }

@@ -120,7 +120,14 @@ pub fn Survey.of(take plaza: Plaza) -> Survey {
 
 // The dials that a survey would accept if no groups were too close. It's quicker than a survey,
 // since it doesn't look for who is in conflict.
-pub fn working_dials(plaza: Plaza) -> List<Step>? { verdict.working_dials(puzzle_for(plaza)) }
+pub fn working_dials(plaza: Plaza) -> List<Step>? {
+  claim terminates
+  claim if result is some(dials) { is_quietest_plan(plaza, dials) } else { has_no_plan(plaza) }
+
+  puzzle = puzzle_for(plaza)
+  proof same_plans(plaza, puzzle)
+  verdict.working_dials(puzzle)
+}
 
 pub fn Survey.setting(self) -> read Setting? {
   if @finding is :setting(setting) { setting } else { none }

@@ -169,7 +169,32 @@ pub fn decide(puzzle: Puzzle) -> Verdict {
 
 // The dials that `decide` would accept, if any.
 pub fn working_dials(puzzle: Puzzle) -> List<Step>? {
-  dials = try puzzle.quietest(puzzle.everyone())
+  claim terminates
+  claim if result is some(dials) { works(puzzle, dials) }
+  claim every other: List<Step> {
+    if works(puzzle, other) { result is some(dials) and is_no_louder(dials, other) }
+  }
+
+  everyone = puzzle.everyone()
+  prove every other: List<Step> {
+    everyone_hears(puzzle, other) == all_hear(puzzle, everyone, other)
+  }
+
+  dials = try puzzle.quietest(everyone)
+  prove every other: List<Step> {
+    if everyone_hears(puzzle, other) {
+      every window in puzzle.windows {
+        if is_disturbed(window, dials) { is_disturbed(window, other) }
+      }
+    }
+  } by {
+    prove every window in puzzle.windows {
+      if is_disturbed(window, dials) { is_disturbed(window, other) }
+    } by {
+      louder_still_disturbs(window, dials, other)
+    }
+  }
+
   if disturbed_windows(puzzle.windows, dials).is_empty() { dials } else { none }
 }
 
