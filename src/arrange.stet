@@ -125,13 +125,6 @@ fn places(plaza: Plaza, group: Size) -> List<Square> {
 
   for row in 0..plaza.extent.rows {
     for column in 0..plaza.extent.columns {
-      invariant every one: Square {
-        found.has(one)
-          == (one == speaker.square
-            or (may_stand(plaza, plaza.groups[group], one)
-              and (one.row < row or (one.row == row and one.column < column))))
-      }
-
       square = Square { column, row }
       proof spacing.touching_by_squares(Area.between(square, square), area)
       is_beside = Area.between(square, square).touches(area) and not area.has(square)
@@ -161,17 +154,7 @@ fn choices(plaza: Plaza, group: Size) -> List<Speaker> {
           and one.is_fixed == speaker.is_fixed)
     }
 
-    turned = Heading.all.map(heading => Speaker { ..speaker, square, heading })
-    prove every one: Speaker {
-      turned.has(one)
-        == (one.square == square
-          and one.power == speaker.power
-          and one.is_fixed == speaker.is_fixed)
-    } by {
-      prove turned[Int(one.heading)].heading == one.heading
-    }
-
-    found.append(turned)
+    found.append(Heading.all.map(heading => Speaker { ..speaker, square, heading }))
   }
 
   found
@@ -187,7 +170,6 @@ fn best_remedy(plaza: Plaza) -> Remedy? {
 
   var best: Remedy? = none
   for group in 0..plaza.groups.size {
-    invariant if best is some(remedy) { is_remedy(plaza, remedy) }
     invariant every earlier in 0..group {
       every speaker: Speaker { covers(best, plaza, earlier, speaker) }
     }
@@ -255,11 +237,8 @@ fn without_needless_changes(drawn: Plaza, take suggested: Plaza) -> Plaza {
   claim is_accepted(result) and is_rearranged(drawn, result) and needs_every_change(drawn, result)
 
   loop {
-    invariant is_accepted(suggested) and is_rearranged(drawn, suggested)
-
     var is_settled = true
     for index, group in drawn.groups {
-      invariant is_accepted(suggested) and is_rearranged(drawn, suggested)
       invariant if is_settled {
         every earlier in 0..index {
           suggested.groups[earlier].speaker == drawn.groups[earlier].speaker

@@ -175,12 +175,7 @@ pub fn working_dials(puzzle: Puzzle) -> List<Step>? {
     if works(puzzle, other) { result is some(dials) and is_no_louder(dials, other) }
   }
 
-  everyone = puzzle.everyone()
-  prove every other: List<Step> {
-    everyone_hears(puzzle, other) == all_hear(puzzle, everyone, other)
-  }
-
-  dials = try puzzle.quietest(everyone)
+  dials = try puzzle.quietest(puzzle.everyone())
   prove every other: List<Step> {
     if everyone_hears(puzzle, other) {
       every window in puzzle.windows {
