@@ -35,11 +35,13 @@ None.
   `q` are refused, and Ctrl-C drops that one move.
 - Fixing or freeing a speaker is a change that's saved and undone. A fixed speaker can still be moved
   by hand or with its area, and gets the same verdict and sheet. Its status line ends with ", fixed".
-  New speakers are free, and so are those in files that don't say.
-- If changing one speaker is enough, the suggestion is the change with the lowest sum of the dials,
-  and among those a turn before a move. The same drawing always gets the same answer.
+  On its area, only the hint for `f` shows it. New speakers are free, and so are those in files that
+  don't say.
+- Between single changes that tie in every way, the earlier letter wins, then the square that's
+  farther north, then farther west, and then the first heading clockwise from north.
 - A suggestion is in hand as a whole, with its changes under the headline in letter order. Help, the
-  sound view and scrolling work then, and the keys that move or edit do nothing.
+  sound view and scrolling work then, and the keys that move or edit do nothing. The results go back
+  to their top when it comes and goes. The map stays at the cursor, so a change may be out of sight.
 - Where there's no suggestion, the status line gives the first reason that applies: there are no
   groups, the plan already works, areas touch or a fixed speaker is too close, or none was found.
 - Up to six groups of 10 × 10 m with a dozen windows get an answer within ten seconds. During a

@@ -3,8 +3,8 @@
 Several groups dance in one plaza, and each turns up its music to drown out the next. Draw their
 areas, their speakers and the apartment windows, and this full-screen terminal program finds the
 lowest step on each dial at which every group can follow its own song. If no setting works, it names
-the groups or the windows that are in conflict. Move and turn the speakers until one does, and print
-the arrangement.
+the groups or the windows that are in conflict. Move and turn the speakers until one does, or let the
+program suggest where they should stand, and print the arrangement.
 
     ╭ Plaza, 44 × 38 m ──────────────────────────╮╭ Quietest setting ──────────────╮
     │· · · · #1· · · · · · · · · · · #2· · · · · ││✓ This plan works               │
@@ -31,7 +31,8 @@ to fit in 80 columns. The screen is meant for 80 × 24 or more.
 
 No setting works in the sample, since its speakers all point at the middle. Put them back to back:
 press Tab twice to reach speaker A, Space to pick it up, → five times, `r` four times and Space. Do
-the same for B with ← five times, and for C with ↑ four times. Then press `p`.
+the same for B with ← five times, and for C with ↑ four times. Or press `a` for a suggestion, and
+Space to keep it. Then press `p`.
 
 | Key | What it does |
 |-|-|
@@ -49,6 +50,30 @@ the same for B with ← five times, and for C with ↑ four times. Then press `p
 | `u`, `U` | Undo, redo |
 | Page Up, Page Down | Scroll the results |
 | `p`, `?`, `q` | Print, help, quit |
+
+## Suggestions
+With nothing in hand, `a` looks for an arrangement that works. It may turn any speaker where it
+stands, and move a free one to a square outside its own area that touches that area at a side or a
+corner. It changes nothing else. Press `f` on a speaker that's tied to a socket, or on its area, to
+fix it.
+
+- If changing one speaker is enough, it always finds that. It takes the change with the lowest sum of
+  the dials, and among those a turn before a move.
+- Otherwise it changes several, and putting any one of them back would spoil the plan. **That search
+  doesn't find every arrangement,** so "No arrangement found" doesn't prove that there's none. Nor
+  need its answer have the fewest changes or the lowest dials.
+- The same drawing always gets the same answer, however fast the machine is.
+
+slow/success.stet measured that search on generated tight plazas that one change wasn't enough for:
+
+| Plazas | Known to have an arrangement | It found one |
+|-|-|-|
+| 842 of three groups and four windows | 727, by trying every arrangement | 726 (99.9%) |
+| 300 of six groups and a dozen windows | 160, by searching ten times as long | 158 (99%) |
+
+More of the six-group plazas may have one, so that rate is an upper bound. Six groups of 10 × 10 m with
+a dozen windows got their answer in under 2 s, and 26 groups on the largest map in up to about a
+minute. Esc stops a search.
 
 ## The model
 - A dial has 20 steps of 2 dB. A speaker's *power* is its level 1 m ahead at step 20 (100 dB at
@@ -95,6 +120,18 @@ and storage.stet):
   has passed the check for overlaps and edges that loading makes, even after an undo or a redo.
 - A save that fails is never recorded as done.
 
+These are proved of suggestions (on `Answer` in src/arrange.stet, and in src/app.stet):
+- A suggestion that's shown is an accepted plan, and has passed the check for overlaps and edges. It
+  changes only speakers' places and headings, as above. It moves no fixed speaker, and moves none into
+  any group's area. The search for several changes isn't proved: its plan is checked on every call.
+- If changing one speaker is enough, the answer is such a change. None that works has a lower sum of
+  the dials, and it's a move only if no turn has the same sum.
+- Putting any changed speaker back as it was would spoil the plan.
+- A search is refused just when there are no groups, the plan already works, areas touch or a fixed
+  speaker is too close.
+- Starting or stopping a search, showing its suggestion and dropping it change neither the drawing
+  that's to be saved nor what can be undone. Keeping it is one change, which one undo takes back.
+
 **Where the proofs stop.** They say nothing of the ground between the meters. They take the loss
 with distance and direction, the size of a step and the table of energies as given (src/sound.stet).
 Those are only tested, though at every meter of the largest map, every step and every level. The
@@ -111,6 +148,9 @@ and every margin is 1 dB or more. Generated plans are also measured at every ten
 - Turning the figures into text, the sentences about conflicts, the map and its sound view, and the
   rest of the sheet.
 - The keys, what each edit does, undo, and that the verdict follows what's in hand.
+- That the search for several changes succeeds, ends and is quick enough, that its answer reaches the
+  screen, and that it can be stopped. So are the list of changes, the reasons on the status line, and
+  that `p` is refused while a suggestion is in hand.
 - That the check for overlaps and edges refuses the right drawings.
 - Saving, with a failing disk, two runs at once, and a file that's edited or deleted meanwhile. That
   covers when the screen warns, and that the sheet doesn't take that file's place.
@@ -127,6 +167,7 @@ windows.
 | sound, dials, clashes, verdict | The model, and the proved search for a setting |
 | grid, plaza, example, spacing, survey | The drawing, and measuring it |
 | rules, proofs/ | What the claims about a drawing mean, and lemmas. None of it runs |
+| arrange, joint, searcher | Suggestions, the search for several changes, and running it beside the screen |
 | app, keys | Editing |
 | view, map, results, help, wording, sheet | The screen and the printed sheet |
 | storage, main | The file and the command line |
