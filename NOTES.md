@@ -1,7 +1,10 @@
 # Notes
 
 ## Open questions about the spec
-None.
+- **Where should a label go that doesn't fit on the page?** Every name is to be beside its row, but
+  rule 8 keeps the map's lines to 80 columns. For now rule 8 wins, and such a label is left out, so
+  that name is only in the tables. A 44 m map has 30 columns for a row's labels, a full 70 m strip has
+  4, and a map of 72 to 76 m has none. Narrower strips, or a list under each strip, would make room.
 
 ## Rules that must always hold
 1. In an accepted plan, every group hears its own song above the rest, by its margin, at every
@@ -21,6 +24,9 @@ None.
 10. If changing one speaker as allowed would make the plan work, I'm never told that no arrangement
     was found, and no speaker is changed needlessly.
 11. Nothing that's suggested is saved or printed until I keep it, and one undo takes it all back.
+12. A label beside a row of the sheet's map is always that of a speaker or a window in that row, with
+    the letter or number that the tables give it.
+13. A plaza with no names has nothing beside its map, not even spaces.
 
 ## Other rules that a user would notice
 - A map is at most 200 m on a side, and has at most 26 groups, one for each letter.
@@ -66,6 +72,10 @@ None.
 - The sheet is plain text. A map of over 76 m is printed in strips of 70 m, from west to east, with
   the remainder last and a blank line between. Each has all the rows and both rulers, in the plaza's
   own meters, and the legend follows once. The tables aren't fitted, so a long name widens them.
+- Labels start two spaces past the east edge of the strip that has their square, and go from west to
+  east with ", " between them. A group is labeled only in its speaker's row.
+- A label that would take its line past 80 columns is left out whole, and later ones that fit are
+  still printed. A Chinese character counts as two columns. A name that's only spaces gets no label.
 - The file is looked at with each change, at `p` and at quit. If it's been deleted, it's saved again.
   If another run or an editor has changed it, it isn't overwritten, and the screen says so.
 - A plaza that isn't in its file at the end is printed on standard output, as the file would have had
