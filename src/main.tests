@@ -118,6 +118,52 @@ test "p writes the sheet for the plaza as it is at that moment" {
   expect main() == 0 and io.read_text("arrangement.txt").contains("street at 49 dB")
 }
 
+// What's past the east edge of the sample's map, in each row that has something there.
+fn labels_on(printed: Str) -> List<(Int, Text)> {
+  var found = List<(Int, Text)>()
+  for row, line in printed.lines().filter(line => line.contains("· ")) {
+    chars = line.char_list().map(char => "{char}")
+    if chars.size > 48 { found.push((row, chars[50..].join(""))) }
+  }
+
+  found
+}
+
+test "p and --print give the same sheet, with the names beside its map" {
+  run_as_written()
+  put_in_file(solved_example())
+  Env.arguments = ["plaza.json", "--print"]
+  expect main() == 0
+  printed = copy Stdout.out
+
+  Env.arguments = ["plaza.json"]
+  Stdin.after(1s, "pq")
+  expect main() == 0 and Fs.files["arrangement.txt"] == printed
+  expect labels_on(io.read_text("arrangement.txt")) == [
+    (0, "#1 Block 1, #2 Block 2"),
+    (5, "A Fan dance, B Tango"),
+    (11, "C Drum yangge"),
+    (12, "#3 Mrs. Wu"),
+    (16, "#4 Clinic"),
+  ]
+}
+
+test "the labels follow when a window is removed and a name is cleared" {
+  run_as_written()
+  put_in_file(solved_example())
+  Stdin.after(1s, "\t\t\tn")
+  Stdin.after(2s, "\x7f".repeat(5) + "\r")
+  Stdin.after(3s, "\t\t\t\txpq")
+  expect main() == 0
+  expect labels_on(io.read_text("arrangement.txt")) == [
+    (0, "#1 Block 2"),
+    (5, "A Fan dance"),
+    (11, "C Drum yangge"),
+    (12, "#2 Mrs. Wu"),
+    (16, "#3 Clinic"),
+  ]
+}
+
 test "Ctrl-C drops the move that's in hand, even if it could never be put down" {
   run_as_written()
   put_in_file(solved_example())

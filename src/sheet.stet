@@ -2,11 +2,14 @@
 import unicode
 import ./grid { Side, Square, meters_per_square }
 import ./map
-import ./plaza { Plaza, letter }
+import ./plaza { Group, Name, Plaza, Window, letter }
 import ./rules { are_too_close, has_no_plan, is_quietest_plan }
 import ./sound { in_decibels, top_step }
 import ./survey { Setting, Survey }
 import ./wording
+
+// No line of the map is wider than this many columns.
+const page_width = 80
 
 // The rulers are marked every this many squares.
 const ruler_gap = 5
@@ -18,6 +21,9 @@ const strip_width = 35
 
 // The map's columns from `first` up to, but not including, `end`.
 data Strip { first: Int, end: Int }
+
+// What's written beside the map for the speaker or the window on a square.
+data Label { square: Square, text: Text }
 
 // There's a sheet only for an accepted plan that has a group in it.
 pub fn of(survey: Survey) -> Text? {
@@ -47,6 +53,9 @@ pub fn of(survey: Survey) -> Text? {
   sections.join("\n")
 }
 
+fn group_label(index: Size, group: Group) -> Text { "{letter(index)} {group.name}" }
+fn window_label(index: Size, window: Window) -> Text { "#{index + 1} {window.name}" }
+
 fn speakers_table(plaza: Plaza, setting: Setting) -> Text {
   // Each group has a row, with its own dial.
   claim before unicode.format_table(rows, _) {
@@ -61,7 +70,7 @@ fn speakers_table(plaza: Plaza, setting: Setting) -> Text {
   for index, group in plaza.groups {
     speaker = group.speaker
     rows.push([
-      "{letter(index)} {group.name}",
+      group_label(index, group),
       "{setting.dials[index]}",
       wording.place(speaker.square.center()),
       speaker.heading.title,
@@ -78,7 +87,7 @@ fn groups_table(plaza: Plaza, setting: Setting) -> Text {
     (first, last) = group.area.corners()
     worst = setting.worst_spots[index]
     rows.push([
-      "{letter(index)} {group.name}",
+      group_label(index, group),
       wording.place(first),
       wording.place(last),
       wording.place(worst.point),
@@ -94,7 +103,7 @@ fn windows_table(plaza: Plaza, setting: Setting) -> Text {
   var rows: List<List<Text>> = [["Window", "Place", "Music", "Limit"]]
   for index, window in plaza.windows {
     rows.push([
-      "#{index + 1} {window.name}",
+      window_label(index, window),
       wording.place(window.square.center()),
       "{in_decibels(setting.window_levels[index])} dB",
       "{window.limit} dB",
@@ -138,10 +147,48 @@ fn strip_drawing(survey: Survey, strip: Strip) -> Text {
     mark: Text = if row % ruler_gap == 0 { "{row * meters_per_square} " } else { "" }
     var line = mark.pad_start(ruler_width)
     for column in strip.first..strip.end { line.add(map.tile(survey, Square { column, row }).text) }
-    lines.add("{line.trim_end()}\n")
+    lines.add("{with_labels(line, labels_in(survey.plaza, strip, row)).trim_end()}\n")
   }
 
   lines
+}
+
+fn Strip.has(self, square: Square) -> Bool { @first <= square.column < @end }
+
+fn is_given(name: Name) -> Bool { not unicode.trim(name).is_empty() }
+
+// The labels for one row of a strip, from west to east.
+fn labels_in(plaza: Plaza, strip: Strip, row: Int) -> List<Label> {
+  var labels = List<Label>()
+  for index, group in plaza.groups {
+    square = group.speaker.square
+    if square.row == row and strip.has(square) and is_given(group.name) {
+      labels.push(Label { square, text: group_label(index, group) })
+    }
+  }
+
+  for index, window in plaza.windows {
+    square = window.square
+    if square.row == row and strip.has(square) and is_given(window.name) {
+      labels.push(Label { square, text: window_label(index, window) })
+    }
+  }
+
+  labels.sorted_by(label => label.square.column)
+}
+
+// A label that would run off the page is left out, since a line that wraps spoils the map.
+fn with_labels(squares: Str, labels: [Label]) -> Text {
+  var line: Text = squares, separator = "  "
+  for label in labels {
+    longer = "{line}{separator}{label.text}"
+    if unicode.display_width(longer) <= page_width {
+      line = longer
+      separator = ", "
+    }
+  }
+
+  line
 }
 
 // Why `of` has no sheet for this survey.

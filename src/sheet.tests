@@ -1,6 +1,6 @@
 import ./example { at }
 import ./grid { Area, Extent, Side }
-import ./plaza { Group, Speaker, Window }
+import ./plaza { Speaker }
 import ./puzzles { solved_example }
 
 test "the whole sheet" {
@@ -20,23 +20,23 @@ test "the whole sheet" {
     C Drum yangge    15  21, 23  south    90 dB
 
         0         10        20        30        40
-      0 · · · · #1· · · · · · · · · · · #2· · · · ·
+      0 · · · · #1· · · · · · · · · · · #2· · · · ·   #1 Block 1, #2 Block 2
         · · · · · · · · · · · · · · · · · · · · · ·
         · · · · · · · · · · · · · · · · · · · · · ·
         · · · · · · · · · · · · · · · · · · · · · ·
         · · · a a a a · · · · · · · b b b b · · · ·
-     10 · · · a a a a A←· · · · · B→b b b b · · · ·
+     10 · · · a a a a A←· · · · · B→b b b b · · · ·   A Fan dance, B Tango
         · · · a a a a · · · · · · · b b b b · · · ·
         · · · a*a a a · · · · · · · b b b b*· · · ·
         · · · · · · · · · · · · · · · · · · · · · ·
         · · · · · · · · · · · · · · · · · · · · · ·
      20 · · · · · · · · · · · · · · · · · · · · · ·
-        · · · · · · · · · · C↓· · · · · · · · · · ·
-        · · · · · · · · c*c c c c · · · · · · · · #3
+        · · · · · · · · · · C↓· · · · · · · · · · ·   C Drum yangge
+        · · · · · · · · c*c c c c · · · · · · · · #3  #3 Mrs. Wu
         · · · · · · · · c c c c c · · · · · · · · ·
         · · · · · · · · c c c c c · · · · · · · · ·
      30 · · · · · · · · · · · · · · · · · · · · · ·
-        #4· · · · · · · · · · · · · · · · · · · · ·
+        #4· · · · · · · · · · · · · · · · · · · · ·   #4 Clinic
         · · · · · · · · · · · · · · · · · · · · · ·
         · · · · · · · · · · · · · · · · · · · · · ·
 
@@ -158,4 +158,104 @@ test "a map of any width fits in 80 columns, and shows each square once, where i
   }
 
   expect seen.size == plaza.extent.columns * plaza.extent.rows
+}
+
+// One group, whose speaker is in row 3.
+fn small_plaza(columns: Side, name: Name, windows: List<Window>) -> Plaza {
+  Plaza {
+    extent: Extent { columns, rows: 5 },
+    groups: [
+      Group {
+        name,
+        area: Area.between(at(4, 1), at(6, 2)),
+        speaker: Speaker { square: at(5, 3), heading: :north },
+      },
+    ],
+    windows,
+  }
+}
+
+fn without_names(take plaza: Plaza) -> Plaza {
+  for edit group in plaza.groups { group.name = "" }
+  for edit window in plaza.windows { window.name = "" }
+  plaza
+}
+
+// The map's lines that the names make a difference to, each with its strip and its row.
+fn labeled_rows(plaza: Plaza) -> List<(Int, Int, Text)> {
+  bare = printed_strips(without_names(plaza))
+  var found = List<(Int, Int, Text)>()
+  for index, strip in printed_strips(plaza) {
+    expect strip.size == bare[index].size and strip[0] == bare[index][0]
+    for row, line in strip[1..] {
+      if line != bare[index][row + 1] { found.push((index, row, line)) }
+    }
+  }
+
+  found
+}
+
+test "a row's labels go from west to east, whether they're speakers or windows" {
+  plaza = small_plaza(12, "Waltz", [
+    Window { name: "Inn", square: at(11, 3), limit: 70 },
+    Window { name: "School", square: at(0, 3), limit: 70 },
+    Window { square: at(9, 3), limit: 70 },
+  ])
+
+  expect labeled_rows(plaza) == [(0, 3, "    #2· · · · A↑· · · #3· #1  #2 School, A Waltz, #1 Inn")]
+}
+
+test "a window's label has its # even where its square doesn't" {
+  unnamed = List.filled_by(9, column => Window { square: at(column, 4), limit: 80 })
+  plaza =
+    small_plaza(12, "太极", unnamed + [Window { name: "Bakery", square: at(11, 0), limit: 80 }])
+  expect labeled_rows(plaza) == [
+    (0, 0, "  0 · · · · · · · · · · · 10  #10 Bakery"),
+    (0, 3, "    · · · · · A↑· · · · · ·   A 太极"),
+  ]
+}
+
+test "with no names, or only blank ones, there's nothing beside the map" {
+  name = each("", " ", "\u{3000}")
+  plaza = small_plaza(12, name, [Window { name, square: at(11, 3), limit: 70 }])
+  [strip] = printed_strips(plaza) else panic("it isn't in one piece")
+  expect strip == [
+    "    0         10        20",
+    "  0 · · · · · · · · · · · ·",
+    "    · · · · a*a a · · · · ·",
+    "    · · · · a a a · · · · ·",
+    "    · · · · · A↑· · · · · #1",
+    "    · · · · · · · · · · · ·",
+  ]
+}
+
+test "a label goes with the strip that has its square" {
+  plaza = small_plaza(39, "", [Window { name: "Library", square: at(36, 3) }])
+  expect labeled_rows(plaza) == [(1, 3, "    · #1· ·   #1 Library")]
+}
+
+test "a label may end in column 80, and one that would pass it is left out" {
+  row = "    · · · · · A↑· · · · · · "
+  name = each("x".repeat(48), "舞".repeat(24), "e\u{301}".repeat(48))
+  expect labeled_rows(small_plaza(12, name, [])) == [(0, 3, "{row}  A {name}")]
+  expect labeled_rows(small_plaza(12, name + "x", [])) == []
+}
+
+test "a label that doesn't fit leaves room for those after it" {
+  long = "x".repeat(50)
+  windows = [
+    Window { name: long, square: at(0, 3), limit: 70 },
+    Window { name: long, square: at(9, 3), limit: 70 },
+    Window { name: "Inn", square: at(11, 3), limit: 70 },
+  ]
+
+  expect labeled_rows(small_plaza(12, "Waltz", windows))
+    == [(0, 3, "    #1· · · · A↑· · · #2· #3  A Waltz, #3 Inn")]
+}
+
+test "a full strip has room for four columns of labels, and the widest whole map for none" {
+  expect labeled_rows(small_plaza(39, "Bo", []))
+    == [(0, 3, "    " + "· ".repeat(5) + "A↑" + "· ".repeat(29) + "  A Bo")]
+  expect labeled_rows(small_plaza(39, "Bob", [])) == []
+  expect labeled_rows(small_plaza(each(36..=38), "B", [])) == []
 }
