@@ -259,3 +259,101 @@ test "a full strip has room for four columns of labels, and the widest whole map
   expect labeled_rows(small_plaza(39, "Bob", [])) == []
   expect labeled_rows(small_plaza(each(36..=38), "B", [])) == []
 }
+
+// None of these has ", " in it, so a row's labels can be told apart.
+const some_names: List<Text> = [
+  "",
+  "Bo",
+  "Mrs. Wu",
+  "太极拳队",
+  "The Evening Society of Ballroom Dancers",
+]
+
+type NameChoice = Int where 0 <= it < 5
+
+// Windows are strewn over a map of three rows, with a speaker in the middle row.
+fn strewn_plaza(
+  columns: Side,
+  speaker: (u8, NameChoice),
+  windows: [(u8, u8, NameChoice)],
+) -> Plaza {
+  square = at(Int(speaker.0) % columns, 1)
+  var plaza = Plaza {
+    extent: Extent { columns, rows: 3 },
+    groups: [
+      Group {
+        name: some_names[speaker.1],
+        area: Area.between(at(square.column, 0), square),
+        speaker: Speaker { square, heading: :north },
+      },
+    ],
+  }
+
+  for (column, row, name) in windows {
+    place = at(Int(column) % columns, Int(row) % 3)
+    if plaza.item_at(place) is none {
+      plaza.windows.push(Window { name: some_names[name], square: place, limit: 80 })
+    }
+  }
+
+  plaza
+}
+
+// Reads the labels as a neighbor would, by the tables' rows and the places that they give.
+fn expect_labels_match_tables(plaza: Plaza) {
+  text = of(Survey.of(plaza)) else panic("there's no sheet")
+  blocks = text.split_text("\n\n").list()
+  var listed = Map<(Int, Int), Text>()
+  for block in blocks.filter(block => block.starts_with("Speaker") or block.starts_with("Window")) {
+    for line in block.lines()[1..] {
+      cells = line.split_text("  ").map(cell => "{cell.trim()}")
+      place = cells.first_where(cell => cell.contains(", ")) else panic("it has no place")
+      meters = place.split_text(", ").filter_map(figure => figure.to_int())
+      if cells[0].contains(" ") { listed[(meters[0] / 2, meters[1] / 2)] = cells[0] }
+    }
+  }
+
+  bare = printed_strips(without_names(plaza))
+  for index, strip in printed_strips(plaza) {
+    expect strip.size == bare[index].size and strip[0] == bare[index][0]
+    west = 35 * index
+    east = if index == bare.size - 1 { plaza.extent.columns } else { west + 35 }
+    edge = 4 + 2 * (east - west)
+    for row, line in strip[1..] {
+      expect unicode.display_width(line) <= 80
+      var fitting = List<Text>()
+      for column in west..east {
+        label = listed.get((column, row)) else continue
+        if edge + 2 + unicode.display_width((fitting + [label]).join(", ")) <= 80 {
+          fitting.push(label)
+        }
+      }
+
+      squares = bare[index][row + 1]
+      expect line
+        == if fitting.is_empty() { squares } else { squares.pad_end(edge + 2) + fitting.join(", ") }
+    }
+  }
+}
+
+test "each row has the labels that the tables place in it, as far as they fit in 80 columns" (
+  columns: Side,
+  speaker: (u8, NameChoice),
+  windows: [(u8, u8, NameChoice)],
+) {
+  expect_labels_match_tables(strewn_plaza(columns, speaker, windows))
+}
+
+test "labels keep to their strips at every width, with a window on every square that's free" {
+  columns = each(1..=100)
+  windows =
+    List.filled_by(3 * columns, index => (u8(index / 3), u8(index % 3), NameChoice(index % 5)))
+  expect_labels_match_tables(strewn_plaza(columns, (u8(columns - 1), 1), windows))
+}
+
+test "windows that are all ## on the map have their own numbers in their labels" {
+  unnamed = List.filled_by(100, index => Window { square: at(7 + index / 5, index % 5), limit: 80 })
+  plaza = small_plaza(28, "", unnamed + [Window { name: "Inn", square: at(27, 4), limit: 80 }])
+  [(0, 4, line)] = labeled_rows(plaza) else panic("it isn't just the last row")
+  expect line.ends_with("####  #101 Inn")
+}

@@ -47,3 +47,11 @@ expect_conflict touching.json '^The areas of Y and Z touch'
 
 plaza 5 5 15 > windows.json
 expect_conflict windows.json '^Window [0-9]* gets'
+
+# With names for all, and windows that allow the music. Only the last strip has room for a window's
+# label, and for one in each row.
+sed 's/"limit":30/"name":"Inn","limit":80/g; s/"margin"/"name":"Bo","margin"/g' windows.json > named.json
+"$PROGRAM" named.json --print > out.txt
+grep -q '^  0 a.*  A Bo$' out.txt
+grep -q '##  #7471 Inn$' out.txt
+[ "$(grep -c '  #[0-9]* Inn$' out.txt)" = 75 ]
