@@ -157,8 +157,56 @@ fn Strip.has(self, square: Square) -> Bool { @first <= square.column < @end }
 
 fn is_given(name: Name) -> Bool { not unicode.trim(name).is_empty() }
 
+spec fn wants_label(name: Name, square: Square, strip: Strip, row: Int) -> Bool {
+  not unicode.trim(name).is_empty()
+    and square.row == row
+    and strip.first <= square.column < strip.end
+}
+
+// It has the letter or the number, and the name, of something that's on its square.
+spec fn is_true_label(plaza: Plaza, label: Label) -> Bool {
+  (any index, group in plaza.groups {
+    group.speaker.square == label.square
+      and group.name != ""
+      and label.text == group_label(index, group)
+  })
+    or (any index, window in plaza.windows {
+      window.square == label.square
+        and window.name != ""
+        and label.text == window_label(index, window)
+    })
+}
+
 // The labels for one row of a strip, from west to east.
 fn labels_in(plaza: Plaza, strip: Strip, row: Int) -> List<Label> {
+  // **A label is that of a speaker or a window in this row of this strip,** which has a name.
+  claim every label in result {
+    label.square.row == row
+      and strip.first <= label.square.column < strip.end
+      and is_true_label(plaza, label)
+  }
+
+  // **None is missed.**
+  claim every group in plaza.groups {
+    if wants_label(group.name, group.speaker.square, strip, row) {
+      any label in result { label.square == group.speaker.square }
+    }
+  }
+
+  claim every window in plaza.windows {
+    if wants_label(window.name, window.square, strip, row) {
+      any label in result { label.square == window.square }
+    }
+  }
+
+  claim every at in 1..result.size { result[at - 1].square.column <= result[at].square.column }
+
+  // **A plaza with no names has no labels.**
+  claim if plaza.groups.all(group => group.name == "")
+      and plaza.windows.all(window => window.name == "") {
+    result.is_empty()
+  }
+
   var labels = List<Label>()
   for index, group in plaza.groups {
     square = group.speaker.square
@@ -179,6 +227,9 @@ fn labels_in(plaza: Plaza, strip: Strip, row: Int) -> List<Label> {
 
 // A label that would run off the page is left out, since a line that wraps spoils the map.
 fn with_labels(squares: Str, labels: [Label]) -> Text {
+  claim result == squares or unicode.display_width(result) <= 80
+  claim if labels.is_empty() { result == squares }
+
   var line: Text = squares, separator = "  "
   for label in labels {
     longer = "{line}{separator}{label.text}"
