@@ -51,6 +51,16 @@ Space to keep it. Then press `p`.
 | Page Up, Page Down | Scroll the results |
 | `p`, `?`, `q` | Print, help, quit |
 
+## Names on the sheet
+On the sheet's map, each named group's speaker and each named window has a label at the end of its
+row, from west to east. A label reads as it does in the tables.
+
+      0 · · · · #1· · · · · · · · · · · #2· · · · ·   #1 Block 1, #2 Block 2
+
+**A label that would take its line past 80 columns is left out,** and that name is only in the tables.
+A map of 44 m has 30 columns for each row's labels, and every 2 m more takes two of them. So a full
+strip of 70 m has only four, and a map of 72 to 76 m has none.
+
 ## Suggestions
 With nothing in hand, `a` looks for an arrangement that works. It may turn any speaker where it
 stands, and move a free one to a square outside its own area that touches that area at a side or a
@@ -116,6 +126,10 @@ and storage.stet):
   speakers is made from the quietest dials. `p` and `--print` write no other text as the arrangement.
 - The strips that the sheet's map is cut into have each column once, and no more columns than fit on
   the page. Drawing them is only tested, by reading the map back at every width.
+- The labels that are picked for a row of a strip are those of the named speakers and windows in it,
+  from west to east, with none missed. A plaza with no names has none. That a label keeps its line
+  within 80 columns is checked on every call. Their wording, and printing each one that fits beside
+  that row, are only tested, by comparing the map with the tables at every width.
 - With nothing in hand, the verdict is for the drawing that's to be saved. Any drawing that's saved
   has passed the check for overlaps and edges that loading makes, even after an undo or a redo.
 - A save that fails is never recorded as done.
