@@ -82,8 +82,8 @@ slow/success.stet measured that search on generated tight plazas that one change
 | 300 of six groups and a dozen windows | 160, by searching ten times as long | 158 (99%) |
 
 More of the six-group plazas may have one, so that rate is an upper bound. Six groups of 10 × 10 m with
-a dozen windows got their answer in under 2 s, and 26 groups on the largest map in up to about a
-minute. Esc stops a search.
+a dozen windows got their answer in up to 6 s, and 26 large groups on the largest map in up to six
+minutes. Esc stops a search.
 
 ## The model
 - A dial has 20 steps of 2 dB. A speaker's *power* is its level 1 m ahead at step 20 (100 dB at
@@ -108,41 +108,45 @@ speakers and windows, and the claims are on `Survey` in src/survey.stet.
   At none of those points is another song as loud as the group's own, and no one speaker is over a
   window's limit.
 - If any setting works, the plan is accepted, and no setting that works has any dial lower.
-- Groups that are named together can't all hear at any setting, and without any one of them the rest
-  could. No group is in two clashes, and the groups that are in none can all hear.
-- "dB short" is the least that a clash's margins could be lowered by, in tenths, up to 30 dB.
+- Groups that are named together (a *clash*) can't all hear at any setting, even with the plaza to
+  themselves. Without any one of them, the rest of that clash could. No group is in two clashes.
+- The groups that are in no clash could all hear if the named ones were silent. So mending one clash
+  can bring out another.
+- "dB short" is the least by which a clash's margins would all have to be lowered for its groups to
+  hear, with the plaza to themselves. It's given to a tenth, up to 30 dB.
 - If the groups can all hear, the windows that are named are just those that the quietest dials
   disturb, and any other dials that let them hear would too. The groups that are named for a window
   put it over its limit by themselves, and no fewer groups would.
 - A group's worst spot is in its area, and its lead is the lowest at any meter of it, rounded down.
   A window's level is that of all the music together, rounded up.
-- The search always ends.
+- Working out the verdict always ends.
 
 These are proved of what's done with the verdict (src/results.stet, sheet.stet, main.stet, app.stet
 and storage.stet):
 - Once there's a group, the panel's headline is "Groups are too close" if they are. Otherwise it's
   "This plan works" if a setting works, and "No setting works" if none does.
-- There's a sheet just when there's a group, none are too close and a setting works. Its table of
-  speakers is made from the quietest dials. `p` and `--print` write no other text as the arrangement.
+- There's a sheet just when there's a group, none are too close and a setting works. The dials in its
+  table of speakers are the quietest. `p` and `--print` write no other text as the arrangement.
 - The strips that the sheet's map is cut into have each column once, and no more columns than fit on
   the page. Drawing them is only tested, by reading the map back at every width.
-- The labels that are picked for a row of a strip are those of the named speakers and windows in it,
-  from west to east, with none missed. A plaza with no names has none. That a label keeps its line
-  within 80 columns is checked on every call. Their wording, and printing each one that fits beside
-  that row, are only tested, by comparing the map with the tables at every width.
+- For each row of a strip, the program picks out just the named speakers and windows that are in it,
+  from west to east. A plaza with no names has none. Each label is then checked against the 80
+  columns, and **left out if it doesn't fit.** That the others are printed once, beside that row and
+  with the tables' letter or number, is only tested.
 - With nothing in hand, the verdict is for the drawing that's to be saved. Any drawing that's saved
   has passed the check for overlaps and edges that loading makes, even after an undo or a redo.
 - A save that fails is never recorded as done.
 
 These are proved of suggestions (on `Answer` in src/arrange.stet, and in src/app.stet):
 - A suggestion that's shown is an accepted plan, and has passed the check for overlaps and edges. It
-  changes only speakers' places and headings, as above. It moves no fixed speaker, and moves none into
-  any group's area. The search for several changes isn't proved: its plan is checked on every call.
-- If changing one speaker is enough, the answer is such a change. None that works has a lower sum of
-  the dials, and it's a move only if no turn has the same sum.
+  only turns speakers, or moves free ones to squares beside their own areas, and never into any
+  group's area. The search for several changes isn't proved: its plan is checked on every call.
+- If one such change to one speaker is enough, the answer is a single change. No other has a lower
+  sum of the dials, and it's a move only if no turn has the same sum. No square inside the area or away
+  from it is tried, so a move by hand may work where `a` finds nothing.
 - Putting any changed speaker back as it was would spoil the plan.
-- A search is refused just when there are no groups, the plan already works, areas touch or a fixed
-  speaker is too close.
+- The check before a search refuses just when there are no groups, the plan already works, areas
+  touch or a fixed speaker is too close. That `a` goes by that check is only tested.
 - Starting or stopping a search, showing its suggestion and dropping it change neither the drawing
   that's to be saved nor what can be undone. Keeping it is one change, which one undo takes back.
 
