@@ -41,3 +41,60 @@
    neighbor can't easily find the square for her label.
 6. **`p` replaces whatever `--sheet` names, without asking,** unless it's the open plaza's own file.
    With `--sheet other.json`, another plaza in that file was lost.
+
+## 2027-01-09, at 6db4b72 (a second look, where the review above didn't)
+**One bug was found: a search can break its ten-second limit.** No wrong verdict or figure was seen.
+Everything here was run on the program from `stet build`, by `--print` or on a terminal.
+
+### Bug: six groups and a dozen windows take up to 17 s to get an answer
+**Input.** The map is 43 × 27 squares, and the street is at 70 dB. Six areas of 5 × 5 squares have
+their north-west corners at (3, 3), (19, 3), (35, 3), (3, 19), (19, 19) and (35, 19), in that order.
+Each margin is 6. Each speaker is free, one square west and two south of its corner, facing east, at
+power 110. Twelve windows allow 30 dB: at columns 0, 8, 16, 24, 32 and 40 of row 0, and then of row 26.
+Open it and press `a`.
+
+**The right answer** comes within ten seconds. NOTES.md says "Up to six groups of 10 × 10 m with a
+dozen windows get an answer within ten seconds", as the ticket for suggestions asked, and all these
+numbers can be set by the keys. README.md says that such plazas took up to 6 s.
+
+**What it did.** It said "No arrangement found" after the times below. Each is three runs, with nothing
+else running. For scale, that ticket's case 6 took 0.3 s on the same machine.
+
+| Street | Power | Windows allow | Seconds |
+|-|-|-|-|
+| 70 dB | 110 | 30 dB | 13.7 to 14.6 |
+| 70 dB | 110 | 40 dB | 11.5 to 11.8 |
+| 60 dB | 100 | 30 dB | 11.3 to 11.8 |
+| 50 dB | 100 | 55 dB | 1.8 to 1.9, which is in time |
+
+An irregular plaza that was tuned to be slow took 17 s. Strict windows aren't the only way to be slow:
+with areas two squares apart, margins of 10 and everything else at its default, it took 9 s, with two
+other searches running.
+
+### What else was tried
+- 32,000 random editing keys in 80 runs, against a separate model of the editor and the sound. At 2,000
+  points the saved file, the things on the map, the headline, dials, leads, window levels and sound
+  view all agreed. That covers carrying, resizing, removing, undo, redo and moving each edge.
+- About 750 timed searches over the ranges of street noise, power, margin and limit. Also 20 plans of
+  6 to 12 groups that only just worked, with two speakers then turned round. Each was mended within
+  2 s, by two to four changes.
+- Command keys inside the name dialog and the help, and help with something in hand. Ctrl-Z just after
+  a change, during a search, and with a second run meanwhile. Resizing during a search. Thirty
+  searches stopped in a row left nothing running. A key takes about 60 ms with 26 groups of 20 × 20 m.
+- Other programs' JSON, a plaza inside a plaza, and misspelled, repeated, null or fractional fields,
+  which are all refused. A byte-order mark, and names that are invisible or right to left.
+  `-`, an empty path, a folder and a missing folder as the file, and odd paths for `--sheet`.
+
+### More known gaps, for the owner to decide
+The six above are still open.
+
+7. **A harmless touch of the file stops the run from saving.** Open the sample, add a blank line to its
+   file from outside, and press `w`. The screen says "Not saved", though the file has the same plaza,
+   and undo and redo don't clear that. The drawing is only printed at the end, so closing the terminal
+   lost the change. It could as well have been an evening's work.
+8. **Carrying an area to the edge and back shifts its speaker, even a fixed one.** In the sample, press
+   Tab, `f`, Space, ← three times, → three times and Space. The area is where it was, but its fixed
+   speaker has gone from (2, 5) to (3, 5), among the dancers. That's saved, and nothing says so.
+9. **A hopeless plaza can look nearly solved,** since windows aren't judged during a clash. The bug's
+   plaza says only that the groups are "0.2 dB short". Lower the margins by 1, and windows that allow
+   30 dB turn out to get over 80.
