@@ -180,6 +180,40 @@ test "p writes nothing if no setting works" {
   expect main() == 0 and not io.exists("arrangement.txt") and Stdout.out.contains("Not printed")
 }
 
+test "p leaves another plaza or a letter alone, and says which file it was" {
+  run_as_written()
+  put_in_file(solved_example())
+  name = each("other.json", "arrangement.txt")
+  if name == "other.json" { Env.arguments = ["plaza.json", "--sheet", name] }
+  contents: Text = each(storage.encode(example.plaza()), "Dear neighbors,\n")
+  Fs.write_file(name, contents)
+  Stdin.after(500ms, "p")
+  Stdin.after(2s, "q")
+  code = main_while(() => {
+    expect Fs.files[name] == contents
+    expect screen_text()
+      .lines()
+      .any(line => line.starts_with("Not printed") and line.contains(name))
+  })
+
+  expect code == 0
+}
+
+test "p writes what --print gives where there's no file, an empty one or an earlier sheet" {
+  run_as_written()
+  put_in_file(solved_example())
+  Env.arguments = ["plaza.json", "--print"]
+  expect main() == 0
+  printed = copy Stdout.out
+
+  earlier = sheet.of(Survey.of(speaker_in_row(11))) else panic("it works")
+  found: Text? = each(none, "", earlier)
+  if found is some(contents) { Fs.write_file("other.json", contents) }
+  Env.arguments = ["plaza.json", "--sheet", "other.json"]
+  Stdin.after(1s, "pq")
+  expect main() == 0 and Fs.files["other.json"] == printed
+}
+
 test "the sheet never replaces the plaza's file" {
   run_as_written()
   Env.arguments = ["plaza.json", "--sheet", "./plaza.json"]
