@@ -2,6 +2,7 @@
 //
 // Edits the plaza in FILE on the terminal, and saves it as it changes.
 import cli
+import file_changes { Snapshot }
 import io
 import screen_io { ScreenIo }
 import tasks
@@ -49,9 +50,22 @@ fn save_or_warn(edit state: State) {
   state.storage.save(state.app.plaza) catch e { state.save_warning = "Not saved: {e}" }
 }
 
+// The file is empty, or its first line is a sheet's title.
+spec fn is_empty_or_sheet(contents: [u8]) -> Bool {
+  contents.is_empty()
+    or contents == "SHARING THE DANCE PLAZA"
+    or contents.starts_with("SHARING THE DANCE PLAZA\n")
+    or contents.starts_with("SHARING THE DANCE PLAZA\r\n")
+}
+
 // Returns what to tell the organizer.
 fn write_sheet(state: State) -> Text {
-  claim never uses files except [files.read, io.save]
+  // **Printing replaces nothing but an earlier sheet,** or an empty file.
+  claim never uses files except [files.read, Snapshot.replace_if_unchanged]
+  claim before Snapshot.replace_if_unchanged(seen, _, _, _) {
+    if seen.bytes is some(found) { is_empty_or_sheet(found) }
+  }
+
   claim before io.save(_, contents, _) {
     last sheet.of(shown) returned some(text)
       and shown == state.app.survey

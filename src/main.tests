@@ -214,6 +214,69 @@ test "p writes what --print gives where there's no file, an empty one or an earl
   expect main() == 0 and Fs.files["other.json"] == printed
 }
 
+// A file is made of these, so that many begin like a sheet and only some are one.
+table Scrap  | bytes: [u8] {
+  title      | "SHARING THE DANCE PLAZA"
+  half_title | "SHARING THE"
+  lower_case | "Sharing the Dance Plaza"
+  line_end   | "\n"
+  cr_lf      | "\r\n"
+  space      | " "
+  words      | "Dear neighbors,"
+  not_text   | [0xff, 0]
+}
+
+test "whatever a file holds, p replaces it just when it's empty or has a sheet's first line" (
+  scraps: List<Scrap>,
+  has_title: Bool,
+  is_link: Bool,
+) {
+  run_as_written()
+  put_in_file(solved_example())
+  parts = if has_title { [Scrap.title] + scraps } else { scraps }
+  contents = parts.flat_map(scrap => copy scrap.bytes)
+  Fs.write_file("real.txt", contents)
+  if is_link { file_details.make_symlink("real.txt", "link.txt") }
+  name = if is_link { "link.txt" } else { "real.txt" }
+  Env.arguments = ["plaza.json", "--sheet", name]
+  Stdin.after(500ms, "p")
+  Stdin.after(2s, "q")
+  code = main_while(() => if parts is [] | [:title] | [:title, :line_end | :cr_lf, ..] {
+    expect io.read_text("real.txt") == sheet.of(Survey.of(solved_example()))
+    expect screen_text().contains("The arrangement is in {name}")
+  } else {
+    expect Fs.files["real.txt"] == contents
+    expect screen_text().contains("Not printed: {name} holds something other than a sheet.")
+  })
+
+  expect code == 0
+}
+
+test "p leaves alone a file that it can't read, a folder and a device" {
+  run_as_written()
+  put_in_file(solved_example())
+  Fs.write_file("locked.txt", "SHARING THE DANCE PLAZA\n")
+  file_details.set_metadata(io.open_to_write("locked.txt"), mode: 0o200)
+  Fs.write_file("folder/letter.txt", "Dear neighbors,")
+  Fs.write_file("/dev/disk", "")
+  before = copy Fs.files
+  (name, why) = each(
+    ("locked.txt", "permission"),
+    ("folder", "other than a sheet"),
+    ("/dev/disk", "other than a sheet"),
+  )
+
+  Env.arguments = ["plaza.json", "--sheet", name]
+  Stdin.after(500ms, "p")
+  Stdin.after(2s, "q")
+  code = main_while(() => {
+    status = screen_text().lines()[21]
+    expect status.starts_with("Not printed") and status.contains(name) and status.contains(why)
+  })
+
+  expect code == 0 and Fs.files == before
+}
+
 test "the sheet never replaces the plaza's file" {
   run_as_written()
   Env.arguments = ["plaza.json", "--sheet", "./plaza.json"]
