@@ -27,6 +27,7 @@
 12. A label beside a row of the sheet's map is always that of a speaker or a window in that row, with
     the letter or number that the tables give it.
 13. A plaza with no names has nothing beside its map, not even spaces.
+14. Printing replaces nothing but an earlier sheet or an empty file.
 
 ## Other rules that a user would notice
 - A map is at most 200 m on a side, and has at most 26 groups, one for each letter.
@@ -66,9 +67,10 @@
 - The clashes that are listed have no group in common, so mending one can bring out another.
 - "2.3 dB short" is how much lower the margins of all those groups would have to be for them to hear.
 - A window's conflict names the fewest groups whose music is over its limit by itself.
-- A plaza with no groups isn't printed. `p` replaces the last sheet, but never the plaza's own file.
-  If both files are missing and the plaza can't be saved, `p` is refused when they have the same
-  name or either is a link.
+- A plaza with no groups isn't printed. `p` never writes to the plaza's own file. If both files are
+  missing and the plaza can't be saved, `p` is refused when they have the same name or either is a link.
+- A file counts as a sheet by its first line alone, which may end in CR LF, so notes that were added
+  to a sheet go with it. `p` doesn't write to a pipe or a device, such as a printer.
 - The sheet is plain text. A map of over 76 m is printed in strips of 70 m, from west to east, with
   the remainder last and a blank line between. Each has all the rows and both rulers, in the plaza's
   own meters, and the legend follows once. The tables aren't fitted, so a long name widens them.

@@ -26,8 +26,10 @@ program suggest where they should stand, and print the arrangement.
     tmp/main plaza.json --print      # the arrangement on standard output, or the conflicts
 
 Changes are saved in the file as you make them. The `p` key writes the arrangement to
-arrangement.txt, or to the file that `--sheet` names. A map that's over 76 m wide is printed in strips,
-to fit in 80 columns. The screen is meant for 80 × 24 or more.
+arrangement.txt, or to the file that `--sheet` names. It replaces only an empty file or an earlier
+sheet, whose first line is "SHARING THE DANCE PLAZA", and otherwise says "Not printed" and why. A map
+that's over 76 m wide is printed in strips, to fit in 80 columns. The screen is meant for 80 × 24 or
+more.
 
 No setting works in the sample, since its speakers all point at the middle. Put them back to back:
 press Tab twice to reach speaker A, Space to pick it up, → five times, `r` four times and Space. Do
@@ -127,6 +129,8 @@ and storage.stet):
   "This plan works" if a setting works, and "No setting works" if none does.
 - There's a sheet just when there's a group, none are too close and a setting works. The dials in its
   table of speakers are the quietest. `p` and `--print` write no other text as the arrangement.
+- `p` writes only over a file that it has read and found to be empty or a sheet, or where there was
+  none. The library checks that again just before it writes. That `p` does write then is only tested.
 - The strips that the sheet's map is cut into have each column once, and no more columns than fit on
   the page. Drawing them is only tested, by reading the map back at every width.
 - For each row of a strip, the program picks out just the named speakers and windows that are in it,

@@ -66,14 +66,14 @@ fn write_sheet(state: State) -> Text {
     if seen.bytes is some(found) { is_empty_or_sheet(found) }
   }
 
-  claim before io.save(_, contents, _) {
+  claim before Snapshot.replace_if_unchanged(_, _, contents, _) {
     last sheet.of(shown) returned some(text)
       and shown == state.app.survey
       and contents == text.bytes
   }
 
   // The sheet isn't written to a path that was found to be, or could become, the plaza's own file.
-  claim before io.save(path, _, _) {
+  claim before Snapshot.replace_if_unchanged(_, path, _, _) {
     last io.is_same_file(path, state.storage.path) returned false
       and last could_become_one_file(path, state.storage.path) returned false
   }
@@ -88,8 +88,26 @@ fn write_sheet(state: State) -> Text {
     return "Not printed: the sheet could take the place of the plaza's missing file."
   }
 
-  io.save(state.sheet_path, text)
-  "The arrangement is in {state.sheet_path.display()}, ready to print."
+  name = state.sheet_path.display()
+  seen = replaceable_file(state.sheet_path)
+    else return "Not printed: {name} holds something other than a sheet."
+  seen.replace_if_unchanged(state.sheet_path, text)
+  "The arrangement is in {name}, ready to print."
+}
+
+// What's at this path, if a sheet may take its place.
+fn replaceable_file(path: Path) -> Snapshot? {
+  // This looks before it reads it all, since a pipe may never end and a film may not fit in memory.
+  if io.stat(path) is some(stat) {
+    if stat.kind is not :file { return none }
+
+    var start = io.reader(path)
+    _ = start.fill(sheet.title.size + "\r\n".size)
+    if not sheet.may_replace(start.buffered()) { return none }
+  }
+
+  seen = file_changes.snapshot(path)
+  if seen.bytes is some(found) and not sheet.may_replace(found) { none } else { seen }
 }
 
 // `io.is_same_file` can't compare two files that are both missing. They may be one if their names

@@ -261,7 +261,7 @@ test "p leaves alone a file that it can't read, a folder and a device" {
   Fs.write_file("/dev/disk", "")
   before = copy Fs.files
   (name, why) = each(
-    ("locked.txt", "permission"),
+    ("locked.txt", "access is denied"),
     ("folder", "other than a sheet"),
     ("/dev/disk", "other than a sheet"),
   )
@@ -275,6 +275,32 @@ test "p leaves alone a file that it can't read, a folder and a device" {
   })
 
   expect code == 0 and Fs.files == before
+}
+
+test "of a sheet and another run's plaza that go to one new file at once, one is refused" {
+  run_as_written()  // On a failing disk, both could be.
+  put_in_file(solved_example())
+  state = State {
+    app: App.new(solved_example()),
+    storage: Storage.open("plaza.json"),
+    sheet_path: "other.json",
+  }
+
+  other = Storage.open("other.json")
+  (notice, is_saved) = simulate(
+    only: [],
+    () => tasks.all(
+      () => write_sheet(state) catch e { "Not printed: {e}" },
+      () => {
+        var run = copy other
+        run.save(example.plaza()) catch _ { return false }
+        true
+      },
+    ),
+  )
+
+  expect notice.starts_with("Not printed") == is_saved
+  expect (io.read_text("other.json") == storage.encode(example.plaza())) == is_saved
 }
 
 test "the sheet never replaces the plaza's file" {
@@ -580,7 +606,8 @@ test "--print lists the areas that touch, and then the speakers that are too clo
 test "p leaves the last sheet alone until the speaker is moved away, and the move can be undone" {
   run_as_written()
   put_in_file(speaker_in_row(9))
-  io.save("arrangement.txt", "the last sheet")
+  last_sheet = sheet.of(Survey.of(solved_example())) else panic("it works")
+  io.save("arrangement.txt", last_sheet)
   Stdin.after(500ms, "p")
   Stdin.after(1500ms, "\t\t\t\t \x1b[B\x1b[B")
   Stdin.after(2500ms, " p")
@@ -588,7 +615,7 @@ test "p leaves the last sheet alone until the speaker is moved away, and the mov
   code = main_while(() => {
     expect screen_text().contains("✗ Groups are too close")
     expect screen_text().contains("Not printed: groups are too close.")
-    expect io.read_text("arrangement.txt") == "the last sheet"
+    expect io.read_text("arrangement.txt") == last_sheet
 
     _ = tasks.sleep(1s)
     expect screen_text().contains("✓ This plan works") and screen_text().contains("put down")

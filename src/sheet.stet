@@ -8,6 +8,8 @@ import ./sound { in_decibels, top_step }
 import ./survey { Setting, Survey }
 import ./wording
 
+pub const title = "SHARING THE DANCE PLAZA"
+
 // No line of the map is wider than this many columns.
 const page_width = 80
 
@@ -39,7 +41,7 @@ pub fn of(survey: Survey) -> Text? {
   if plaza.groups.is_empty() { return none }
 
   var sections: List<Text> = [
-    "SHARING THE DANCE PLAZA\n",
+    "{title}\n",
     "Set each dial to this step, out of {top_step}. Places are in meters east and south\n"
       + "of the map's north-west corner.\n",
     speakers_table(plaza, setting),
@@ -51,6 +53,12 @@ pub fn of(survey: Survey) -> Text? {
 
   if not plaza.windows.is_empty() { sections.push(windows_table(plaza, setting)) }
   sections.join("\n")
+}
+
+// A new sheet may take the place of an empty file, or of one whose first line is the title.
+pub fn may_replace(contents: [u8]) -> Bool {
+  rest = contents.strip_prefix(title) else return contents.is_empty()
+  rest.is_empty() or rest.starts_with("\n") or rest.starts_with("\r\n")
 }
 
 fn group_label(index: Size, group: Group) -> Text { "{letter(index)} {group.name}" }
