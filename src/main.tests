@@ -1,5 +1,6 @@
 // These tests run the real main on a fake terminal. Time is simulated, so waiting takes no time.
 import file_details
+import json
 import sockets { FakeSignals }
 import system { FakeDisk, FakeEnv, FakeLog, FakeStdin, FakeStdout }
 import tasks
@@ -401,6 +402,39 @@ test "a file that an editor has changed is left alone, and the sheet can still b
   expect Fs.files["plaza.json"] == "half edited"
   expect Stdout.out.contains("Not saved") and Stdout.out.contains(`"street_noise": 49`)
   expect io.read_text("arrangement.txt").contains("street at 49 dB")
+}
+
+// The same JSON with other indents, and with its fields in alphabetical order.
+fn reordered(contents: Str) -> Text { json.pretty(json.normalize(contents), "\t") }
+
+test "saving goes on after the file is given a blank line, or its fields are put in order" {
+  run_as_written()
+  put_in_file(example.plaza())
+  type_in_turn(["w", "q"])
+  code = main_while(() => {
+    contents = io.read_text("plaza.json")
+    io.save("plaza.json", each(contents + "\n", reordered(contents)))
+    expect not next_screen().contains("Not saved") and saved_window_count() == 5
+  })
+
+  expect code == 0
+}
+
+test "a different plaza is left alone, and saving goes on once the old one is put back" {
+  run_as_written()
+  put_in_file(example.plaza())
+  louder = storage.encode(Plaza { ..example.plaza(), street_noise: 51 })
+  type_in_turn(["w", "\x1b[Cw", "q"])
+  code = main_while(() => {
+    io.save("plaza.json", louder)
+    expect next_screen().contains("Not saved") and Fs.files["plaza.json"] == louder
+
+    Fs.write_file("plaza.json", storage.encode(example.plaza()) + "\n")
+    expect not next_screen().contains("Not saved")
+    expect saved_window_count() == 6 and in_file()?.street_noise == 50
+  })
+
+  expect code == 0
 }
 
 test "a drawing that an editor has written over isn't lost at quit" {
