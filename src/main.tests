@@ -492,6 +492,8 @@ table Event | key: Str {
   delete    | ""
   replace   | ""
   spoil     | ""
+  respace   | ""
+  put_back  | ""
   fill_disk | ""
   free_disk | ""
 }
@@ -507,8 +509,18 @@ fn real_file_has(contents: Str) -> Bool {
   Fs.files.get("real.json") is some(found) and found == contents
 }
 
+fn real_file_means(drawing: Str) -> Bool {
+  Fs.files.get("real.json") is some(found) and json.sort_keys(found) == json.sort_keys(drawing)
+}
+
 // What has been done to a run and to its file, real.json.
-type History { changes: Int = 0, others_work: Text? = none, is_disk_full: Bool = false }
+type History {
+  changes: Int = 0,
+  // The plaza that the run last read or saved.
+  own_work: Text,
+  others_work: Text? = none,
+  is_disk_full: Bool = false,
+}
 
 // Returns whether the event is one that should make the program save.
 fn History.add(edit self, event: Event) -> Bool {
@@ -532,6 +544,14 @@ fn History.add(edit self, event: Event) -> Bool {
       Fs.write_file("real.json", contents)
       @others_work = contents
     }
+    :respace => if Fs.files.get("real.json") is some(found) {
+      Fs.write_file("real.json", concat([found, "\n"]))
+      @others_work = @others_work.map(contents => contents + "\n")
+    }
+    :put_back => {
+      Fs.write_file("real.json", reordered(@own_work))
+      @others_work = none
+    }
     :fill_disk | :free_disk => {
       @is_disk_full = event is :fill_disk
       Fs.free_bytes = if @is_disk_full { 0 } else { 1_000_000 }
@@ -541,7 +561,7 @@ fn History.add(edit self, event: Event) -> Bool {
   false
 }
 
-test "whatever happens to the file, the drawing is in it or she's told that it isn't" (
+test "whatever happens to the file, her drawing is saved if it can be, or she's told that it isn't" (
   events: Events,
   is_link: Bool,
 ) {
@@ -557,13 +577,16 @@ test "whatever happens to the file, the drawing is in it or she's told that it i
   (code, history) = tasks.all(
     () => main(),
     () => {
-      var so_far = History {}
+      var so_far = History { own_work: drawing_after(0) }
       _ = tasks.sleep(500ms)
       for event in events {
         should_save = so_far.add(event)
         _ = tasks.sleep(1s)
+        is_saved = real_file_means(drawing_after(so_far.changes))
+        if is_saved { so_far.own_work = drawing_after(so_far.changes) }
         if should_save {
-          expect screen_text().contains("Not saved") != real_file_has(drawing_after(so_far.changes))
+          expect screen_text().contains("Not saved") != is_saved
+          expect is_saved or so_far.others_work is not none or so_far.is_disk_full
         }
       }
 
@@ -572,7 +595,12 @@ test "whatever happens to the file, the drawing is in it or she's told that it i
   )
 
   drawing = drawing_after(history.changes)
-  expect if real_file_has(drawing) { code == 0 } else { code == 1 and Stdout.out.contains(drawing) }
+  expect if real_file_means(drawing) {
+    code == 0
+  } else {
+    code == 1 and Stdout.out.contains(drawing)
+  }
+
   if history.others_work is some(contents) {
     expect real_file_has(contents)
   } else if not history.is_disk_full {
