@@ -15,7 +15,7 @@
    really are in conflict.
 5. The volumes on the screen and on the sheet are for the plaza as it's drawn now, and only an
    accepted plan is printed.
-6. My drawing isn't lost, and a file that the program can't read is left alone.
+6. My drawing isn't lost. Saving never replaces a different plaza, or a file that it can't read.
 7. No plan is accepted or printed while groups are too close, and I'm told that they are only when
    they are.
 8. The sheet's map shows every square exactly once, and none of its lines is wider than 80 columns.
@@ -79,7 +79,9 @@
 - A label that would take its line past 80 columns is left out whole, and later ones that fit are
   still printed. A Chinese character counts as two columns. A name that's only spaces gets no label.
 - The file is looked at with each change, at `p` and at quit. If it's been deleted, it's saved again.
-  If another run or an editor has changed it, it isn't overwritten, and the screen says so.
+  If it holds the plaza that this run last read or saved, in any spacing or order of fields, saving goes
+  on, in the program's own spacing. Anything else is left alone, even the drawing that's on the screen,
+  and the screen says so. Once the plaza is put back, the run saves by itself.
 - A plaza that isn't in its file at the end is printed on standard output, as the file would have had
   it. That goes for a run that changed nothing too. It goes to no second file.
 - The exit code is 1 for a file that can't be read or saved, or if `--print` has nothing to print,

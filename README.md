@@ -174,8 +174,9 @@ and every margin is 1 dB or more. Generated plans are also measured at every ten
   screen, and that it can be stopped. So are the list of changes, the reasons on the status line, and
   that `p` is refused while a suggestion is in hand.
 - That the check for overlaps and edges refuses the right drawings.
-- Saving, with a failing disk, two runs at once, and a file that's edited or deleted meanwhile. That
-  covers when the screen warns, and that the sheet doesn't take that file's place.
+- Saving, with a failing disk, two runs at once, and a file that's edited, respaced, put back or
+  deleted meanwhile. That covers that a different plaza is never replaced, when the screen warns, and
+  that the sheet doesn't take that file's place.
 
 Whole surveys of generated plazas, both roomy and crowded, are also compared with a separate model in
 floats (src/model.tests). That covers dials, refusals, spacing, clashes, shortfalls, worst spots and

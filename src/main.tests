@@ -561,11 +561,7 @@ fn History.add(edit self, event: Event) -> Bool {
   false
 }
 
-test "whatever happens to the file, her drawing is saved if it can be, or she's told that it isn't" (
-  events: Events,
-  is_link: Bool,
-) {
-  run_as_written()
+fn check_saving(events: [Event], is_link: Bool) {
   io.save("real.json", drawing_after(0))
   if is_link { file_details.make_symlink("real.json", "link.json") }
   Env.arguments = [if is_link { "link.json" } else { "real.json" }]
@@ -606,6 +602,25 @@ test "whatever happens to the file, her drawing is saved if it can be, or she's 
   } else if not history.is_disk_full {
     expect code == 0
   }
+}
+
+test "whatever happens to the file, her drawing is saved if it can be, or she's told that it isn't" (
+  events: Events,
+  is_link: Bool,
+) {
+  run_as_written()
+  check_saving(events, is_link)
+}
+
+test "a respaced file that holds the drawing needs no room on the disk" {
+  run_as_written()
+  check_saving([:fill_disk, :change, :put_back, :undo], false)
+}
+
+test "once the plaza is put back, the next change, p or quitting saves" {
+  run_as_written()
+  next: List<Event> = each([Event.change], [Event.print], [])
+  check_saving([:change, each(Event.replace, Event.spoil), :change, :put_back] + next, false)
 }
 
 test "--print gives the sheet, or names the conflict" {

@@ -8,9 +8,9 @@ pub type Storage {
   pub readonly path: Path,
   // The plaza that the file held when this run last looked, if that's known.
   pub readonly saved: Plaza?,
-  // What this run has read or written, and so may replace. A save that fails may still have been
+  // What this run last read or wrote, and so may replace. A save that fails may still have been
   // written, so there can be several.
-  own_contents: List<List<u8>>,
+  own_plazas: List<Plaza>,
 }
 
 pub type Unreadable = file(io.Error) | format(json.Error) | drawing(plaza.Fault)
@@ -27,18 +27,19 @@ pub Unreadable is Shown {
 
 pub fn Storage.open(path: Path) -> Storage {
   contents = io.read(path) catch e {
-    if e.reason is :missing { return Storage { path, saved: none, own_contents: [] } }
+    if e.reason is :missing { return Storage { path, saved: none, own_plazas: [] } }
     fail Unreadable.file(e)
   }
 
   saved = json.decode_saved<Plaza>(contents) catch e { fail Unreadable.format(e) }
   if saved.fault() is some(fault) { fail Unreadable.drawing(fault) }
-  Storage { path, saved, own_contents: [contents] }
+  Storage { path, saved, own_plazas: [saved] }
 }
 
 pub fn Storage.holds(self, plaza: Plaza) -> Bool { @saved is some(saved) and saved == plaza }
 
-// Fails with `changed` if someone else has written the file, rather than erase their work.
+// Fails with `changed` if the file holds anything but this run's own plaza, rather than erase
+// someone else's work. How the plaza is spelled there doesn't matter.
 pub fn Storage.save(edit self, plaza: Plaza) {
   // A drawing with something in hand may have an overlap, and then couldn't be loaded again.
   proved require plaza.fault() is none
@@ -52,20 +53,23 @@ pub fn Storage.save(edit self, plaza: Plaza) {
     @saved = none
   }
 
-  contents = encode(plaza).into_bytes()
   path = copy @path
   io.update(path, wait: 1s, found => {
     @saved = none
-    if found is some(bytes) and not @own_contents.any(own => own == bytes) {
-      fail io.error(path, :changed)
+    if found is some(bytes) {
+      held = json.decode_saved<Plaza>(bytes) catch _ { fail io.error(path, :changed) }
+      if not @own_plazas.has(held) { fail io.error(path, :changed) }
+
+      // With nothing to write, even a full disk is no reason to warn.
+      if held == plaza { return copy bytes }
     }
 
-    @own_contents.push_unique(contents)
-    contents
+    @own_plazas.push_unique(plaza)
+    encode(plaza).into_bytes()
   })
 
   @saved = plaza
-  @own_contents = [contents]
+  @own_plazas = [plaza]
 }
 
 // If the file can't be read, the save that follows finds out why.

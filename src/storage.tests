@@ -15,6 +15,14 @@ test "a plaza reads back as it was saved" {
   expect Storage.open(file).saved == solved_example()
 }
 
+test "a run knows its own plaza again, whatever its names are" (name: plaza.Name) {
+  var storage = Storage.open(file), named = example.plaza()
+  named.groups[0].name = name
+  storage.save(named)
+  storage.save(solved_example())
+  expect Storage.open(file).saved == solved_example()
+}
+
 test "a file that's been edited into something impossible is refused" {
   (good, bad) = each(
     (`"margin": 6`, `"margin": 0`),
