@@ -1,7 +1,7 @@
 // A Session runs the view with no terminal.
 import ./arrange { Answer }
 import ./example { at }
-import ./grid { Area, Extent }
+import ./grid { Area, Extent, Heading }
 import ./map
 import ./model { crowded_plaza, roomy_plaza }
 import ./plaza { Name, Plaza, Speaker, Window }
@@ -270,6 +270,20 @@ test "an area takes its speaker along, and stops at the edge" {
   group = app_after(example.plaza(), "\t " + "←".repeat(9) + "\r").plaza.groups[0]
   expect group.area.north_west.column == 0 and group.area.south_east.column == 3
   expect group.speaker.square.column == 0
+}
+
+test "a carried area's speaker keeps its place beside it, or the nearest that's on the map" {
+  (keys, corner, square, heading) = each(
+    ("←←←→→→", at(3, 4), at(2, 5), Heading.east),
+    ("←←←→", at(1, 4), at(0, 5), Heading.east),
+    ("←←←r→→→", at(3, 4), at(2, 5), Heading.south_east),
+    ("←←←", at(0, 4), at(0, 5), Heading.east),
+    ("←←←  →→→", at(3, 4), at(3, 5), Heading.east),
+  )
+
+  is_fixed = each(true, false)
+  group = app_after(example.plaza(), "\t{if is_fixed { "f" } else { "" }} {keys} ").plaza.groups[0]
+  expect group.area.north_west == corner and group.speaker == Speaker { square, heading, is_fixed }
 }
 
 test "a thing can be carried across another, but not put down on it" {
