@@ -42,10 +42,26 @@ pub type App {
   claim if @hand is :suggestion {
     is_accepted(@survey.plaza) and is_rearranged(@plaza, @survey.plaza)
   }
+  // **A carried area's speaker keeps the place beside it** that it had when it was picked up.
+  claim if @hand is :carrying(:area(group)) { keeps_its_place(@plaza, @survey.plaza, group) }
   // **Whatever is saved passes the check that loading makes,** even after an undo or a redo.
   claim @plaza.fault() is none
   claim every version in @past { version.value.fault() is none }
   claim every version in @future { version.value.fault() is none }
+
+// The speaker has gone just as far as its area, unless that's off the map. Then it's on the nearest
+// square. Checking that it began on the map is left to `Plaza.fault`.
+spec fn keeps_its_place(before: Plaza, now: Plaza, group: Size) -> Bool {
+  was = before.groups.get(group) else return true
+  carried = now.groups.get(group) else return false
+  (start, square) = (was.speaker.square, carried.speaker.square)
+  column = start.column + carried.area.north_west.column - was.area.north_west.column
+  row = start.row + carried.area.north_west.row - was.area.north_west.row
+  if before.extent.has(start) {
+    square.column == max(0, min(column, before.extent.columns - 1))
+      and square.row == max(0, min(row, before.extent.rows - 1))
+  }
+}
 
 // Nothing new is to be saved, undone or redone.
 spec fn App.has_history_of(self, earlier: App) -> Bool {
@@ -107,6 +123,8 @@ pub fn App.step(edit self, heading: Heading) {
 }
 
 pub fn App.pick_up(edit self, item: Item) {
+  require @hand is :empty
+
   @hand = :carrying(item)
   @chosen = item
 }
@@ -134,12 +152,16 @@ pub fn App.add_group(edit self) {
 }
 
 pub fn App.add_window(edit self) {
+  require @hand is :empty
+
   var draft = copy @plaza
   draft.windows.push(Window { square: @cursor })
   @change_to(draft)
 }
 
 pub fn App.remove(edit self, item: Item) {
+  require @hand is :empty
+
   var draft = copy @plaza
   draft.remove(item)
   @chosen = none
@@ -200,6 +222,8 @@ pub fn App.adjust(edit self, decibels: Int) {
 
 // Moves the nearest edge of the map out, or with -1 in. The cursor goes to that edge.
 pub fn App.move_edge(edit self, strips: Int) {
+  require @hand is :empty
+
   side = @plaza.extent.nearest_side(@cursor)
   draft = @plaza.with_strip(side, strips) else {
     @notice = "The {side.title} edge can't go any farther."
@@ -275,6 +299,8 @@ pub fn App.finish_naming(edit self, item: Item) {
 
 // A change to something that's in hand isn't finished until it's put down.
 fn App.change_to(edit self, take draft: Plaza) {
+  proved require if @hand is :carrying(:area(group)) { keeps_its_place(@plaza, draft, group) }
+
   match @hand {
     :empty => if @allows(draft) { @finish_change(Survey.of(draft)) }
     :carrying(_) | :stretching(_, _) | :naming(_) => @survey = Survey.of(draft)

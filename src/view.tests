@@ -4,7 +4,7 @@ import ./example { at }
 import ./grid { Area, Extent, Heading }
 import ./map
 import ./model { crowded_plaza, roomy_plaza }
-import ./plaza { Name, Plaza, Speaker, Window }
+import ./plaza { Group, Name, Plaza, Speaker, Window }
 import ./puzzles { facing_a_window, one_turn_short, solved_example, speaker_in_row }
 import ./sheet
 import ./survey { Survey }
@@ -284,6 +284,31 @@ test "a carried area's speaker keeps its place beside it, or the nearest that's 
   is_fixed = each(true, false)
   group = app_after(example.plaza(), "\t{if is_fixed { "f" } else { "" }} {keys} ").plaza.groups[0]
   expect group.area.north_west == corner and group.speaker == Speaker { square, heading, is_fixed }
+}
+
+type Place = Int where 0 <= it < 6
+type Arrow = Int where 0 <= it < 4
+
+test "whichever way an area is carried, bringing it back leaves the drawing as it was" (
+  speaker: (Place, Place),
+  is_fixed: Bool,
+  trips: List<(Arrow, Place)>,
+) {
+  start = Plaza {
+    extent: Extent { columns: 6, rows: 6 },
+    groups: [
+      Group {
+        area: Area.between(at(2, 2), at(3, 2)),
+        speaker: Speaker { square: at(speaker.0, speaker.1), heading: :east, is_fixed },
+      },
+    ],
+  }
+
+  // Her way back is by the north-west corner, and not the way that she came.
+  arrows = ["↑", "→", "↓", "←"]
+  away = trips.map(((arrow, count)) => arrows[arrow].repeat(count)).join("")
+  app = app_after(start, "\t {away}{"↑←".repeat(5)}↓→↓→ ")
+  expect app.hand is :empty and app.plaza == start
 }
 
 test "a thing can be carried across another, but not put down on it" {
