@@ -28,6 +28,7 @@
     the letter or number that the tables give it.
 13. A plaza with no names has nothing beside its map, not even spaces.
 14. Printing replaces nothing but an earlier sheet or an empty file.
+15. Carrying an area away and back, without putting it down, leaves the drawing as it was.
 
 ## Other rules that a user would notice
 - A map is at most 200 m on a side, and has at most 26 groups, one for each letter.
@@ -36,8 +37,9 @@
   On the map, windows from 10 up have no `#`, and those from 100 up are all `##`.
 - Nothing may share a square, except that a speaker may stand in any area. A thing can be carried
   across another, but not put down there.
-- An area takes its speaker along when it's moved, and removing either removes both. A speaker that
-  reaches the edge of the map stays there while the area goes on.
+- An area takes its speaker along when it's moved, and removing either removes both. The speaker keeps
+  the place beside it that it had when it was picked up, or where that's off the map, the nearest
+  square. Putting the area down settles the speaker where it's shown.
 - What's in hand is in the verdict at once, but isn't saved until it's put down. Until then `p` and
   `q` are refused, and Ctrl-C drops that one move.
 - Fixing or freeing a speaker is a change that's saved and undone. A fixed speaker can still be moved

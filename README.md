@@ -139,6 +139,8 @@ and storage.stet):
   with the tables' letter or number, is only tested.
 - With nothing in hand, the verdict is for the drawing that's to be saved. Any drawing that's saved
   has passed the check for overlaps and edges that loading makes, even after an undo or a redo.
+- While an area is in hand, its speaker has gone just as far as the area has, or is on the nearest
+  square if that's off the map. That nothing else changes when it's carried is only tested.
 - A save that fails is never recorded as done.
 
 These are proved of suggestions (on `Answer` in src/arrange.stet, and in src/app.stet):

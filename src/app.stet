@@ -111,6 +111,13 @@ pub fn App.step(edit self, heading: Heading) {
     :naming(_) | :searching | :suggestion => return
     :carrying(item) => {
       if not draft.slide(item, heading) { return }
+
+      // This goes by the drawing as it was picked up, since an edge may have held the speaker back.
+      if item is :area(group) {
+        edit carried = draft.groups[group]
+        carried.speaker.square = @plaza.speaker_square_for(group, carried.area)
+      }
+
       @survey = Survey.of(draft)
     }
     :stretching(group, anchor) => {

@@ -121,23 +121,28 @@ pub fn Plaza.fault(self) -> Fault? {
   none
 }
 
-// Moves an item by one square, and returns false if it's at the edge of the map. An area takes its
-// speaker along, unless the speaker is at the edge.
+// Moves just this item by one square, and returns false if it's at the edge of the map.
 pub fn Plaza.slide(edit self, item: Item, heading: Heading) -> Bool {
   footprint = @footprint(item)
   north_west = @extent.neighbor(footprint.north_west, heading) else return false
   south_east = @extent.neighbor(footprint.south_east, heading) else return false
   match item {
-    :area(group) => {
-      @groups[group].area = Area { north_west, south_east }
-      edit speaker = @groups[group].speaker
-      if @extent.neighbor(speaker.square, heading) is some(next) { speaker.square = next }
-    }
+    :area(group) => @groups[group].area = Area { north_west, south_east }
     :speaker(group) => @groups[group].speaker.square = north_west
     :window(index) => @windows[index].square = north_west
   }
 
   true
+}
+
+// Where a group's speaker stands if its area is carried to `moved`: at the same place beside it, or
+// on the nearest square of the map.
+pub fn Plaza.speaker_square_for(self, group: Size, moved: Area) -> Square {
+  (from, square) = (@groups[group].area.north_west, @groups[group].speaker.square)
+  Square {
+    column: (square.column + moved.north_west.column - from.column).clamp(0, @extent.columns - 1),
+    row: (square.row + moved.north_west.row - from.row).clamp(0, @extent.rows - 1),
+  }
 }
 
 pub fn Plaza.with_speaker(self, group: Size, speaker: Speaker) -> Plaza {
