@@ -186,8 +186,8 @@ fn labeled_rows(plaza: Plaza) -> List<(Int, Int, Text)> {
   bare = printed_strips(without_names(plaza))
   var found = List<(Int, Int, Text)>()
   for index, strip in printed_strips(plaza) {
-    expect strip.size == bare[index].size and strip[0] == bare[index][0]
-    for row, line in strip[1..] {
+    expect bare[index].size == plaza.extent.rows + 1 and strip[0] == bare[index][0]
+    for row, line in strip[1..bare[index].size] {
       if line != bare[index][row + 1] { found.push((index, row, line)) }
     }
   }
@@ -356,4 +356,47 @@ test "windows that are all ## on the map have their own numbers in their labels"
   plaza = small_plaza(28, "", unnamed + [Window { name: "Inn", square: at(27, 4), limit: 80 }])
   [(0, 4, line)] = labeled_rows(plaza) else panic("it isn't just the last row")
   expect line.ends_with("####  #101 Inn")
+}
+
+// The lines between each strip's last row and the blank line after it.
+fn lists_under(plaza: Plaza) -> List<List<Text>> {
+  printed_strips(plaza).map(strip => copy strip[plaza.extent.rows + 1..])
+}
+
+fn widened_sample(columns: Side) -> Plaza {
+  Plaza { ..solved_example(), extent: Extent { columns, rows: 19 } }
+}
+
+test "the labels that don't fit beside a map of 60 m are listed under it" {
+  expect lists_under(widened_sample(30)) == [["Also on this map:", "#2 Block 2, B Tango"]]
+  rows = labeled_rows(widened_sample(30))
+  labels = ["#1 Block 1", "A Fan dance", "C Drum yangge", "#3 Mrs. Wu", "#4 Clinic"]
+  expect rows.map(((_, row, _)) => row) == [0, 5, 11, 12, 16]
+  for at, label in labels { expect rows[at].2.ends_with("  {label}") }
+}
+
+test "all the labels of a map of 72 m are listed under it" {
+  expect lists_under(widened_sample(36)) == [
+    [
+      "Also on this map:",
+      "#1 Block 1, #2 Block 2, A Fan dance, B Tango, C Drum yangge, #3 Mrs. Wu",
+      "#4 Clinic",
+    ],
+  ]
+  expect labeled_rows(widened_sample(36)) == []
+}
+
+test "labels are listed under their own strip, and one whose labels all fit has no list" {
+  plaza = small_plaza(39, "Waltz", [
+    Window { name: "School", square: at(0, 3), limit: 70 },
+    Window { name: "Library", square: at(36, 3) },
+  ])
+
+  expect lists_under(plaza) == [["Also on this map:", "#1 School, A Waltz"], []]
+  expect labeled_rows(plaza) == [(1, 3, "    · #2· ·   #2 Library")]
+}
+
+test "a label that's longer than a line is broken over several" {
+  expect lists_under(small_plaza(12, "太".repeat(50), []))
+    == [["Also on this map:", "A " + "太".repeat(39), "太".repeat(11)]]
 }
