@@ -267,9 +267,10 @@ const some_names: List<Text> = [
   "Mrs. Wu",
   "太极拳队",
   "The Evening Society of Ballroom Dancers",
+  "广场舞队 and friends ".repeat(8) + "from Block 3",
 ]
 
-type NameChoice = Int where 0 <= it < 5
+type NameChoice = Int where 0 <= it < 6
 
 // Windows are strewn over a map of three rows, with a speaker in the middle row.
 fn strewn_plaza(
@@ -315,17 +316,20 @@ fn expect_labels_match_tables(plaza: Plaza) {
 
   bare = printed_strips(without_names(plaza))
   for index, strip in printed_strips(plaza) {
-    expect strip.size == bare[index].size and strip[0] == bare[index][0]
+    expect bare[index].size == plaza.extent.rows + 1 and strip[0] == bare[index][0]
     west = 35 * index
     east = if index == bare.size - 1 { plaza.extent.columns } else { west + 35 }
     edge = 4 + 2 * (east - west)
-    for row, line in strip[1..] {
-      expect unicode.display_width(line) <= 80
+    expect strip.all(line => unicode.display_width(line) <= 80)
+    var others = List<Text>()
+    for row, line in strip[1..bare[index].size] {
       var fitting = List<Text>()
       for column in west..east {
         label = listed.get((column, row)) else continue
         if edge + 2 + unicode.display_width((fitting + [label]).join(", ")) <= 80 {
           fitting.push(label)
+        } else {
+          others.push(label)
         }
       }
 
@@ -333,10 +337,35 @@ fn expect_labels_match_tables(plaza: Plaza) {
       expect line
         == if fitting.is_empty() { squares } else { squares.pad_end(edge + 2) + fitting.join(", ") }
     }
+
+    expect_list_of(others, strip[bare[index].size..])
   }
 }
 
-test "each row has the labels that the tables place in it, as far as they fit in 80 columns" (
+fn expect_list_of(labels: [Text], under: [Text]) {
+  expect under.is_empty() == labels.is_empty()
+  if under.is_empty() { return }
+
+  expect under[0] == "Also on this map:"
+  lines = under[1..]
+  parts = lines.flat_map(line => line.split_text(", ").map(part => "{part}"))
+  expect parts.join("") == labels.join("")
+  expect labels.all(label => parts.has(label) or unicode.display_width(label) > 80)
+
+  // A line ends only where the next label, or the next character of a long one, wouldn't fit.
+  for at in 1..lines.size {
+    start = lines[at].cut_text(", ").0
+    next: Text = if labels.first_where(label => label.starts_with(start)) is some(label) {
+      ", {label}"
+    } else {
+      unicode.first_graphemes(start, 1)
+    }
+
+    expect unicode.display_width(lines[at - 1] + next) > 80
+  }
+}
+
+test "each name in the tables has one label, beside its row if it fits or else under its strip" (
   columns: Side,
   speaker: (u8, NameChoice),
   windows: [(u8, u8, NameChoice)],
@@ -347,7 +376,7 @@ test "each row has the labels that the tables place in it, as far as they fit in
 test "labels keep to their strips at every width, with a window on every square that's free" {
   columns = each(1..=100)
   windows =
-    List.filled_by(3 * columns, index => (u8(index / 3), u8(index % 3), NameChoice(index % 5)))
+    List.filled_by(3 * columns, index => (u8(index / 3), u8(index % 3), NameChoice(index % 7 % 6)))
   expect_labels_match_tables(strewn_plaza(columns, (u8(columns - 1), 1), windows))
 }
 
