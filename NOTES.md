@@ -1,10 +1,7 @@
 # Notes
 
 ## Open questions about the spec
-- **Where should a label go that doesn't fit on the page?** Every name is to be beside its row, but
-  rule 8 keeps the map's lines to 80 columns. For now rule 8 wins, and such a label is left out, so
-  that name is only in the tables. A 44 m map has 30 columns for a row's labels, a full 70 m strip has
-  4, and a map of 72 to 76 m has none. Narrower strips, or a list under each strip, would make room.
+None.
 
 ## Rules that must always hold
 1. In an accepted plan, every group hears its own song above the rest, by its margin, at every
@@ -29,6 +26,7 @@
 13. A plaza with no names has nothing beside its map, not even spaces.
 14. Printing replaces nothing but an earlier sheet or an empty file.
 15. Carrying an area away and back, without putting it down, leaves the drawing as it was.
+16. Every name has exactly one label, beside its row or under its strip.
 
 ## Other rules that a user would notice
 - A map is at most 200 m on a side, and has at most 26 groups, one for each letter.
@@ -78,8 +76,10 @@
   own meters, and the legend follows once. The tables aren't fitted, so a long name widens them.
 - Labels start two spaces past the east edge of the strip that has their square, and go from west to
   east with ", " between them. A group is labeled only in its speaker's row.
-- A label that would take its line past 80 columns is left out whole, and later ones that fit are
-  still printed. A Chinese character counts as two columns. A name that's only spaces gets no label.
+- A label that would take its row past 80 columns goes under the strip, and later ones that fit stay
+  beside the row. A Chinese character counts as two columns. A name that's only spaces gets no label.
+- A label that's longer than a line starts on a new one, and is broken at the page's edge, even inside
+  a word. The next label may follow its last part.
 - The file is looked at with each change, at `p` and at quit. If it's been deleted, it's saved again.
   If it holds the plaza that this run last read or saved, in any spacing or order of fields, saving goes
   on, in the program's own spacing. Anything else is left alone, even the drawing that's on the screen,

@@ -59,9 +59,11 @@ row, from west to east. A label reads as it does in the tables.
 
       0 · · · · #1· · · · · · · · · · · #2· · · · ·   #1 Block 1, #2 Block 2
 
-**A label that would take its line past 80 columns is left out,** and that name is only in the tables.
-A map of 44 m has 30 columns for each row's labels, and every 2 m more takes two of them. So a full
-strip of 70 m has only four, and a map of 72 to 76 m has none.
+Labels that would take a row past 80 columns are listed under that strip's last row instead, from north
+to south and then from west to east. One that's longer than a whole line is broken over several.
+
+    Also on this map:
+    #2 Block 2, B Tango
 
 ## Suggestions
 With nothing in hand, `a` looks for an arrangement that works. It may turn any speaker where it
@@ -134,9 +136,9 @@ and storage.stet):
 - The strips that the sheet's map is cut into have each column once, and no more columns than fit on
   the page. Drawing them is only tested, by reading the map back at every width.
 - For each row of a strip, the program picks out just the named speakers and windows that are in it,
-  from west to east. A plaza with no names has none. Each label is then checked against the 80
-  columns, and **left out if it doesn't fit.** That the others are printed once, beside that row and
-  with the tables' letter or number, is only tested.
+  from west to east. A plaza with no names has none. No label takes a row past 80 columns. That each
+  is printed once, beside that row or under the strip, with the tables' letter or number, is only
+  tested. So is the width of the list under the strip.
 - With nothing in hand, the verdict is for the drawing that's to be saved. Any drawing that's saved
   has passed the check for overlaps and edges that loading makes, even after an undo or a redo.
 - While an area is in hand, its speaker has gone just as far as the area has, or is on the nearest

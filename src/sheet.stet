@@ -24,7 +24,7 @@ const strip_width = 35
 // The map's columns from `first` up to, but not including, `end`.
 data Strip { first: Int, end: Int }
 
-// What's written beside the map for the speaker or the window on a square.
+// What's written beside the map, or under it, for the speaker or the window on a square.
 data Label { square: Square, text: Text }
 
 // There's a sheet only for an accepted plan that has a group in it.
@@ -150,12 +150,18 @@ fn strip_drawing(survey: Survey, strip: Strip) -> Text {
     ruler.add("{column * meters_per_square}".pad_end(ruler_gap * map.columns_per_square))
   }
 
-  var lines = "{ruler.trim_end()}\n"
+  var lines = "{ruler.trim_end()}\n", left_over = List<Label>()
   for row in 0..survey.plaza.extent.rows {
     mark: Text = if row % ruler_gap == 0 { "{row * meters_per_square} " } else { "" }
     var line = mark.pad_start(ruler_width)
     for column in strip.first..strip.end { line.add(map.tile(survey, Square { column, row }).text) }
-    lines.add("{with_labels(line, labels_in(survey.plaza, strip, row)).trim_end()}\n")
+    (labeled, others) = with_labels(line, labels_in(survey.plaza, strip, row))
+    lines.add("{labeled.trim_end()}\n")
+    left_over.append(others)
+  }
+
+  if not left_over.is_empty() {
+    lines.add("Also on this map:\n{listed(left_over).join("\n")}\n")
   }
 
   lines
@@ -233,21 +239,59 @@ fn labels_in(plaza: Plaza, strip: Strip, row: Int) -> List<Label> {
   labels.sorted_by(label => label.square.column)
 }
 
-// A label that would run off the page is left out, since a line that wraps spoils the map.
-fn with_labels(squares: Str, labels: [Label]) -> Text {
-  claim result == squares or unicode.display_width(result) <= 80
-  claim if labels.is_empty() { result == squares }
+fn fits(line: Str) -> Bool { unicode.display_width(line) <= page_width }
 
-  var line: Text = squares, separator = "  "
+// Returns the row's line with the labels that fit beside it, and the others. A line that wraps
+// would spoil the map.
+fn with_labels(squares: Str, labels: [Label]) -> (Text, List<Label>) {
+  claim result.0 == squares or unicode.display_width(result.0) <= 80
+  claim if labels.is_empty() { result.0 == squares and result.1.is_empty() }
+
+  var line: Text = squares, separator = "  ", others = List<Label>()
   for label in labels {
     longer = "{line}{separator}{label.text}"
-    if unicode.display_width(longer) <= page_width {
+    if fits(longer) {
       line = longer
       separator = ", "
+    } else {
+      others.push(label)
     }
   }
 
-  line
+  (line, others)
+}
+
+// The lines of the list under a strip.
+fn listed(labels: [Label]) -> List<Text> {
+  var lines = List<Text>()
+  for label in labels {
+    if edit lines.last() is some(line) and fits("{line}, {label.text}") {
+      line.add(", {label.text}")
+    } else {
+      lines.append(broken_into_lines(label.text))
+    }
+  }
+
+  lines
+}
+
+// A letter keeps its accents, unless they're wider than the page by themselves.
+fn broken_into_lines(text: Str) -> List<Text> {
+  var lines = List<Text>(), line = ""
+  for grapheme in unicode.graphemes(text) {
+    pieces: List<Text> = if fits(grapheme) {
+      [grapheme]
+    } else {
+      grapheme.char_list().map(char => "{char}")
+    }
+
+    for piece in pieces {
+      if not fits(line + piece) { lines.push(replace(edit line, "")) }
+      line.add(piece)
+    }
+  }
+
+  lines + [line]
 }
 
 // Why `of` has no sheet for this survey.

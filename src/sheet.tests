@@ -234,11 +234,12 @@ test "a label goes with the strip that has its square" {
   expect labeled_rows(plaza) == [(1, 3, "    · #1· ·   #1 Library")]
 }
 
-test "a label may end in column 80, and one that would pass it is left out" {
+test "a label may end in column 80, and one that would pass it goes under the map" {
   row = "    · · · · · A↑· · · · · · "
   name = each("x".repeat(48), "舞".repeat(24), "e\u{301}".repeat(48))
   expect labeled_rows(small_plaza(12, name, [])) == [(0, 3, "{row}  A {name}")]
   expect labeled_rows(small_plaza(12, name + "x", [])) == []
+  expect lists_under(small_plaza(12, name + "x", [])) == [["Also on this map:", "A {name}x"]]
 }
 
 test "a label that doesn't fit leaves room for those after it" {
@@ -428,4 +429,37 @@ test "labels are listed under their own strip, and one whose labels all fit has 
 test "a label that's longer than a line is broken over several" {
   expect lists_under(small_plaza(12, "太".repeat(50), []))
     == [["Also on this map:", "A " + "太".repeat(39), "太".repeat(11)]]
+}
+
+test "a line of the list may end in column 80, and the next label may follow a broken one" {
+  inn = Window { name: "Inn", square: at(11, 3), limit: 70 }
+  (length, lines): (Int, List<Text>) = each(
+    (70, ["A {"x".repeat(70)}, #1 Inn"]),
+    (71, ["A {"x".repeat(71)}", "#1 Inn"]),
+    (78, ["A {"x".repeat(78)}", "#1 Inn"]),
+    (79, ["A {"x".repeat(78)}", "x, #1 Inn"]),
+  )
+
+  expect lists_under(small_plaza(36, "x".repeat(length), [inn]))[0][1..] == lines
+}
+
+test "a long label is broken between the characters that a person sees" {
+  (seen, room) = each(("e\u{301}", 78), ("👍🏽", 39), ("🇨🇳", 39))
+  expect lists_under(small_plaza(12, seen.repeat(room + 1), []))[0][1..]
+    == ["A {seen.repeat(room)}", seen]
+}
+
+fn expect_whole_label_under_the_map(name: Name) {
+  lines = lists_under(small_plaza(36, name, []))[0][1..]
+  expect lines.join("") == "A {name}" and lines.all(line => unicode.display_width(line) <= 80)
+}
+
+test "whatever a name is, all of it is listed within 80 columns" (name: Name, copies: u8) {
+  expect_whole_label_under_the_map("{name.repeat(copies)}x")
+}
+
+test "even one character that's wider than the page is listed within 80 columns" {
+  name = "\u{1100}".repeat(100)
+  expect unicode.grapheme_count(name) == 1
+  expect_whole_label_under_the_map(name)
 }

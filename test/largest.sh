@@ -49,9 +49,13 @@ plaza 5 5 15 > windows.json
 expect_conflict windows.json '^Window [0-9]* gets'
 
 # With names for all, and windows that allow the music. Only the last strip has room for a window's
-# label, and for one in each row.
+# label, and for one in each row. The rest are listed under their strips.
 sed 's/"limit":30/"name":"Inn","limit":80/g; s/"margin"/"name":"Bo","margin"/g' windows.json > named.json
 "$PROGRAM" named.json --print > out.txt
 grep -q '^  0 a.*  A Bo$' out.txt
 grep -q '##  #7471 Inn$' out.txt
 [ "$(grep -c '  #[0-9]* Inn$' out.txt)" = 75 ]
+[ "$(grep -c '^Also on this map:$' out.txt)" = 3 ]
+sed -n '/^    0  *10 /,/^A→ speaker/p' out.txt | grep -o -e '#[0-9]* Inn' -e '[A-Z] Bo' > labels.txt
+[ "$(wc -l < labels.txt)" = 7526 ]
+[ "$(sort -u labels.txt | wc -l)" = 7526 ]
