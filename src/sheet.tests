@@ -77,12 +77,14 @@ fn wide_plaza(columns: Side) -> Plaza {
   }
 }
 
+const legend_line = "A→ speaker and the way it faces   a dancing area   * worst spot   #1 window"
+
 // The blocks of lines between the table of speakers and the legend.
 fn printed_strips(plaza: Plaza) -> List<List<Text>> {
   text = of(Survey.of(plaza)) else panic("there's no sheet")
   blocks = text.split_text("\n\n").list()
   legend = blocks.find_where(block => block.starts_with("A→ speaker")) else panic("no legend")
-  expect text.count("A→ speaker") == 1
+  expect text.lines().count(line => line == legend_line) == 1
   blocks[3..legend].map(block => block.lines().map(line => "{line}"))
 }
 
@@ -457,6 +459,8 @@ fn expect_whole_label_under_the_map(name: Name) {
 test "whatever a name is, all of it is listed within 80 columns" (name: Name, copies: u8) {
   expect_whole_label_under_the_map("{name.repeat(copies)}x")
 }
+
+test "a name may be words of the legend" { expect_whole_label_under_the_map(legend_line.repeat(3)) }
 
 test "even one character that's wider than the page is listed within 80 columns" {
   name = "\u{1100}".repeat(100)
