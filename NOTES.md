@@ -51,8 +51,9 @@ None.
   to their top when it comes and goes. The map stays at the cursor, so a change may be out of sight.
 - Where there's no suggestion, the status line gives the first reason that applies: there are no
   groups, the plan already works, areas touch or a fixed speaker is too close, or none was found.
-- Up to six groups of 10 × 10 m with a dozen windows get an answer within ten seconds. During a
-  search, Esc and Ctrl-C act within a second, and other keys do nothing.
+- Up to six groups of 10 × 10 m with a dozen windows get an answer within ten seconds, whatever the
+  street noise, powers, margins and limits. During a search, Esc and Ctrl-C act within a second, and
+  other keys do nothing.
 - A song that's exactly on its margin, or a window that's exactly on its limit, passes. Leads are
   shown rounded down and window levels rounded up, so a figure never looks better than its verdict.
 - A speaker that stands on a worst spot's square hides its `*`. The sheet still gives the place.

@@ -85,9 +85,12 @@ slow/success.stet measured that search on generated tight plazas that one change
 | 842 of three groups and four windows | 727, by trying every arrangement | 726 (99.9%) |
 | 300 of six groups and a dozen windows | 160, by searching ten times as long | 158 (99%) |
 
-More of the six-group plazas may have one, so that rate is an upper bound. Six groups of 10 × 10 m with
-a dozen windows got their answer in up to 6 s, and 26 large groups on the largest map in up to six
-minutes. Esc stops a search.
+More of the six-group plazas may have one, so that rate is an upper bound.
+
+Six groups of 10 × 10 m with a dozen windows got their answer in up to 1.5 s, over the whole ranges of
+street noise, power, margin and limit (slow/times.stet). Plazas that were tuned to be slow took up to
+2 s, and 26 large groups on the largest map up to two minutes. A slow run can take about twice as
+long as these did. Esc stops a search.
 
 ## The model
 - A dial has 20 steps of 2 dB. A speaker's *power* is its level 1 m ahead at step 20 (100 dB at
@@ -174,9 +177,9 @@ and every margin is 1 dB or more. Generated plans are also measured at every ten
 - Turning the figures into text, the sentences about conflicts, the map and its sound view, and the
   rest of the sheet.
 - The keys, what each edit does, undo, and that the verdict follows what's in hand.
-- That the search for several changes succeeds, ends and is quick enough, that its answer reaches the
-  screen, and that it can be stopped. So are the list of changes, the reasons on the status line, and
-  that `p` is refused while a suggestion is in hand.
+- That the search for several changes succeeds, ends and is quick enough, that the steps it skips
+  would be no better, that its answer reaches the screen, and that it can be stopped. So are the list
+  of changes, the reasons on the status line, and that `p` is refused while a suggestion is in hand.
 - That the check for overlaps and edges refuses the right drawings.
 - Saving, with a failing disk, two runs at once, and a file that's edited, respaced, put back or
   deleted meanwhile. That covers that a different plaza is never replaced, when the screen warns, and

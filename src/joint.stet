@@ -37,6 +37,10 @@ data Balance { noise: Int, tolerated: Int }
 // What one speaker means to a listener: the levels of its choices, and her balance without it.
 data Stake { levels: [Int], rest: Balance, weight: F64 }
 
+// What it means to its own dancers, who need this margin, and to everyone else. A pick's cost is
+// its `lack` plus its `harm`.
+data Stakes { margin: Int, dancers: List<Stake>, others: List<Stake> }
+
 type Search {
   plaza: Plaza,
   choices: List<List<Speaker>>,
@@ -159,8 +163,7 @@ fn Search.balance(self, need: Need, silent: Size?, full_level: fn(Size) -> Int) 
   balance
 }
 
-// What's best for this group's speaker while the others stay as they are.
-fn Search.best_pick(self, group: Size) -> Pick {
+fn Search.stakes(self, group: Size) -> Stakes {
   var dancers = List<Stake>(), others = List<Stake>()
   for one in @heeded {
     stake = Stake { levels: one.levels[group], rest: @balance_of(one, group), weight: one.weight }
@@ -170,22 +173,55 @@ fn Search.best_pick(self, group: Size) -> Pick {
 
   // With the weightiest first, `harm` can give up sooner.
   others.sort_by(stake => -stake.weight)
-  margin = @plaza.groups[group].margin * tenths_per_decibel
-  needed = dancers.map(stake => level_of(stake.rest.noise) + margin)
+  Stakes { margin: @plaza.groups[group].margin * tenths_per_decibel, dancers, others }
+}
+
+// What's best for this group's speaker while the others stay as they are.
+fn Search.best_pick(self, group: Size) -> Pick {
+  stakes = @stakes(group)
+  needed = stakes.dancers.map(stake => level_of(stake.rest.noise) + stakes.margin)
   var best = @picks[group]
-  var least = lack(dancers, margin, best) + harm(others, best, F64.infinity())
+  var least = stakes.lack(best) + stakes.harm(best, F64.infinity())
+  harm_if_silent = stakes.harm(Pick { ..best, step: 0 }, F64.infinity())
   for choice in 0..@choices[group].size {
-    for step in reverse 1..highest_useful_step(dancers, needed, choice) + 1 {
+    highest = highest_useful_step(stakes.dancers, needed, choice)
+    if not stakes.can_beat(least, Pick { choice, step: highest }, harm_if_silent) { continue }
+
+    for step in reverse 1..highest + 1 {
       pick = Pick { choice, step }
-      own_cost = lack(dancers, margin, pick)
+      own_cost = stakes.lack(pick)
       if own_cost >= least { break }
 
-      cost = own_cost + harm(others, pick, least - own_cost)
+      cost = own_cost + stakes.harm(pick, least - own_cost)
       if cost < least { (best, least) = (pick, cost) }
     }
   }
 
   best
+}
+
+// Whether this pick, or a lower step of the same choice, costs less than `least`. Few do, and
+// working out the harm of each step is most of the search's time. But turning up never adds to the
+// lack or takes from the harm, so one step's harm rules out all the next ones whose lack is too
+// much with it.
+fn Stakes.can_beat(self, least: F64, loudest: Pick, harm_if_silent: F64) -> Bool {
+  least_lack = @lack(loudest)
+  var least_harm = harm_if_silent, low = 1
+  while least_lack + least_harm < least {
+    // This finds the lowest step that isn't ruled out.
+    var high = loudest.step, own_cost = least_lack
+    while low < high {
+      middle = (low + high) / 2
+      cost = @lack(Pick { ..loudest, step: middle })
+      if cost + least_harm < least { (high, own_cost) = (middle, cost) } else { low = middle + 1 }
+    }
+
+    least_harm = @harm(Pick { ..loudest, step: high }, least - least_lack)
+    if own_cost + least_harm < least { return true }
+    low = high + 1
+  }
+
+  false
 }
 
 // The lowest step that gives each dancer the level that she needs, or else the top one.
@@ -196,10 +232,10 @@ fn highest_useful_step(dancers: [Stake], needed: [Int], choice: Size) -> Step {
 }
 
 // How badly a pick serves its own dancers.
-fn lack(dancers: [Stake], margin: Int, pick: Pick) -> F64 {
+fn Stakes.lack(self, pick: Pick) -> F64 {
   var total = 0.0
-  for stake in dancers {
-    tolerated = energy_at(stake.levels[pick.choice] - margin, pick.step)
+  for stake in @dancers {
+    tolerated = energy_at(stake.levels[pick.choice] - @margin, pick.step)
     total += stake.weight * Balance { ..stake.rest, tolerated }.excess()
   }
 
@@ -207,9 +243,9 @@ fn lack(dancers: [Stake], margin: Int, pick: Pick) -> F64 {
 }
 
 // How badly everyone else is served with a pick. It's infinite once it's over `most`.
-fn harm(others: [Stake], pick: Pick, most: F64) -> F64 {
+fn Stakes.harm(self, pick: Pick, most: F64) -> F64 {
   var total = 0.0
-  for stake in others {
+  for stake in @others {
     noise = stake.rest.noise + energy_at(stake.levels[pick.choice], pick.step)
     total += stake.weight * Balance { ..stake.rest, noise }.excess()
     if total > most { return F64.infinity() }
