@@ -12,7 +12,8 @@ None.
    really are in conflict.
 5. The volumes on the screen and on the sheet are for the plaza as it's drawn now, and only an
    accepted plan is printed.
-6. My drawing isn't lost. Saving never replaces a different plaza, or a file that it can't read.
+6. My drawing isn't lost, and a file that the program can't read is left alone. Saving never replaces
+   a different plaza.
 7. No plan is accepted or printed while groups are too close, and I'm told that they are only when
    they are.
 8. The sheet's map shows every square exactly once, and none of its lines is wider than 80 columns.
@@ -69,7 +70,8 @@ None.
 - "2.3 dB short" is how much lower the margins of all those groups would have to be for them to hear.
 - A window's conflict names the fewest groups whose music is over its limit by itself.
 - A plaza with no groups isn't printed. `p` never writes to the plaza's own file. If both files are
-  missing and the plaza can't be saved, `p` is refused when they have the same name or either is a link.
+  missing and the plaza can't be saved, `p` is refused when they have the same name or either is a
+  link.
 - A file counts as a sheet by its first line alone, which may end in CR LF, so notes that were added
   to a sheet go with it. `p` doesn't write to a pipe or a device, such as a printer.
 - The sheet is plain text. A map of over 76 m is printed in strips of 70 m, from west to east, with
@@ -82,9 +84,10 @@ None.
 - A label that's longer than a line starts on a new one, and is broken at the page's edge, even inside
   a word. The next label may follow its last part.
 - The file is looked at with each change, at `p` and at quit. If it's been deleted, it's saved again.
-  If it holds the plaza that this run last read or saved, in any spacing or order of fields, saving goes
-  on, in the program's own spacing. Anything else is left alone, even the drawing that's on the screen,
-  and the screen says so. Once the plaza is put back, the run saves by itself.
+  If it holds the plaza that this run last read or saved, in any spacing or order of fields, saving
+  goes on, in the program's own spacing. A save that the disk failed counts too, since it may have
+  been written. Anything else is left alone, even if it matches the drawing on the screen, and the
+  screen says so. Once the plaza is put back, the run saves by itself.
 - A plaza that isn't in its file at the end is printed on standard output, as the file would have had
   it. That goes for a run that changed nothing too. It goes to no second file.
 - The exit code is 1 for a file that can't be read or saved, or if `--print` has nothing to print,
