@@ -104,7 +104,8 @@ long as these did. Esc stops a search.
 - Groups are *too close* if one's area or speaker is on a square of another's area, or on one that
   touches it at a side or a corner. Then no dials are judged, and each instance is named. A speaker
   may stand in its own group's area, or next to another speaker.
-- All the songs together may not pass a window's *limit* (55 dB, from 30 to 80).
+- All the songs together may not pass a window's *limit* (55 dB, from 30 to 80). Street noise doesn't
+  count toward that.
 
 ## What's proved, and what's tested
 These are proved of every drawing. src/rules.stet says what they mean, in terms of the drawn areas,
