@@ -187,7 +187,7 @@ and every margin is 1 dB or more. Generated plans are also measured at every ten
   that the sheet doesn't take that file's place.
 
 Whole surveys of generated plazas, both roomy and crowded, are also compared with a separate model in
-floats (src/model.tests). That covers dials, refusals, spacing, clashes, shortfalls, worst spots and
+floats (src/testing/plaza_model.tests). That covers dials, refusals, spacing, clashes, shortfalls, worst spots and
 windows.
 
 **Checked at run time:** a file's ranges and layout when it's loaded, and the layout at each change.

@@ -1,8 +1,11 @@
 import ./example { at }
-import ./model { crowded_plaza, model_choices, roomy_plaza }
 import ./plaza { Window }
-import ./puzzles { facing_a_window, one_turn_short, six_groups, solved_example, speaker_in_row }
 import ./survey { Survey }
+import ./testing/drawn_plazas {
+  facing_a_window, one_turn_short, six_groups, solved_example, speaker_in_row,
+}
+import ./testing/plaza_model { model_choices }
+import ./testing/random_plazas { crowded_plaza, roomy_plaza }
 
 fn suggestion(drawn: Plaza) -> Plaza? { Answer.of(drawn).suggested }
 

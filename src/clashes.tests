@@ -1,4 +1,5 @@
-import ./puzzles { every_setting, model_hears, puzzle_of, random_puzzle }
+import ./testing/puzzle_model { every_setting, model_hears }
+import ./testing/puzzles { puzzle_of, random_puzzle }
 
 test "a bystander isn't named" {
   puzzle = puzzle_of([[80, 30, 76], [30, 80, 30], [76, 30, 80]])

@@ -1,4 +1,5 @@
-import ./puzzles { every_setting, model_hears, puzzle_of, random_puzzle }
+import ./testing/puzzle_model { every_setting, model_hears }
+import ./testing/puzzles { puzzle_of, random_puzzle }
 
 test "a group that's alone only has to beat the street" {
   // 56 dB is needed, and step 8 gives exactly that.

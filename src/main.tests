@@ -10,7 +10,9 @@ import ./arrange { Answer }
 import ./example { at }
 import ./grid { Area }
 import ./plaza { Group, Speaker, Window }
-import ./puzzles { one_turn_short, solved_example, speaker_among_dancers, speaker_in_row }
+import ./testing/drawn_plazas {
+  one_turn_short, solved_example, speaker_among_dancers, speaker_in_row,
+}
 
 with Env = FakeEnv { vars: Map(), arguments: ["plaza.json"] },
   Fs, Disk, FileInfo, FileControl = FakeDisk.new(),

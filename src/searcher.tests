@@ -1,5 +1,5 @@
 import sim
-import ./puzzles { one_turn_short, solved_example }
+import ./testing/drawn_plazas { one_turn_short, solved_example }
 
 type Action = search | stop | change | wait
 type Actions = List<Action> where it.size <= 8

@@ -1,7 +1,7 @@
 import ./example { at }
 import ./grid { Area, Extent, Side }
 import ./plaza { Speaker }
-import ./puzzles { solved_example }
+import ./testing/drawn_plazas { solved_example }
 
 test "the whole sheet" {
   // A stronger or weaker speaker gives the same sound at another step.

@@ -1,5 +1,5 @@
 import ./grid
-import ./model { model_loss }
+import ./testing/plaza_model { model_loss }
 
 fn loss_from_origin(heading: Heading, east: Int, south: Int) -> Int {
   loss(Point { east: 0, south: 0 }, heading, Point { east, south })

@@ -1,7 +1,7 @@
 import system { FakeDisk }
 import tasks
 import ./example
-import ./puzzles { solved_example }
+import ./testing/drawn_plazas { solved_example }
 
 with Fs, Disk, FileInfo, FileControl = FakeDisk.new()
 

@@ -1,11 +1,12 @@
 import ./example { at }
 import ./grid { Extent }
-import ./model {
-  crowded_plaza, model_dials, model_fine_lead, model_intrusions, model_lead, model_lead_at,
-  model_level, model_points, place_of, roomy_plaza, tight_plaza,
-}
 import ./plaza { Group, Speaker, Window }
-import ./puzzles { solved_example, speaker_in_row }
+import ./testing/drawn_plazas { solved_example, speaker_in_row }
+import ./testing/plaza_model {
+  model_dials, model_fine_lead, model_intrusions, model_lead, model_lead_at, model_level,
+  model_points, place_of,
+}
+import ./testing/random_plazas { crowded_plaza, plaza_with_close_speakers, roomy_plaza }
 
 test "one group and one window, worked out by hand" {
   // The speaker is at (1, 1) and the far corners are 9 m east and 1 m to the side, which loses
@@ -210,7 +211,7 @@ test "any plaza agrees with the unrounded model" (seed: u64, is_crowded: Bool) {
 test "between the meters, a dancer's own song is the loudest, and within 0.2 dB of its shown lead" {
   var shared_plans = 0
   for seed in 0..4000 {
-    survey = Survey.of(tight_plaza(u64(seed)))
+    survey = Survey.of(plaza_with_close_speakers(u64(seed)))
     setting = survey.accepted() else continue
     if setting.dials.size > 1 { shared_plans += 1 }
     for group, worst in setting.worst_spots {

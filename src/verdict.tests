@@ -1,4 +1,5 @@
-import ./puzzles { every_setting, model_hears, model_is_quiet, puzzle_of, random_puzzle }
+import ./testing/puzzle_model { every_setting, model_hears, model_is_quiet }
+import ./testing/puzzles { puzzle_of, random_puzzle }
 
 // Two groups that can't hear each other, and that each need step 8, which is 24 dB below the top.
 fn two_groups_and(windows: List<(Int, List<Int>)>) -> Puzzle {

@@ -3,11 +3,11 @@ import ./arrange { Answer }
 import ./example { at }
 import ./grid { Area, Extent, Heading }
 import ./map
-import ./model { crowded_plaza, roomy_plaza }
 import ./plaza { Group, Name, Plaza, Speaker, Window }
-import ./puzzles { facing_a_window, one_turn_short, solved_example, speaker_in_row }
 import ./sheet
 import ./survey { Survey }
+import ./testing/drawn_plazas { facing_a_window, one_turn_short, solved_example, speaker_in_row }
+import ./testing/random_plazas { crowded_plaza, roomy_plaza }
 
 // In these tests' keys, the arrow characters stand for the arrow keys. A search is over before the
 // next key, after one attempt, unless `is_slow`, and then it goes on until the test finishes it.

@@ -1,10 +1,7 @@
-// Plazas and small puzzles for tests, and a slow model that tries every setting of their dials.
-import random
-import ./dials { Dancers, Level, Neighbor, Puzzle, Spot }
-import ./example { at }
-import ./grid { Area, Extent, Square }
-import ./plaza { Group, Loudness, Plaza, Speaker, Window }
-import ./sound { Step }
+// Plazas that were drawn by hand, for tests to share.
+import ../example { at }
+import ../grid { Area, Extent, Square }
+import ../plaza { Group, Loudness, Plaza, Speaker, Window }
 
 // The example, with its speakers back to back in the middle of the plaza.
 pub fn solved_example() -> Plaza {
@@ -88,72 +85,4 @@ pub fn speaker_in_row(row: grid.Coordinate) -> Plaza {
       },
     ],
   }
-}
-
-// Each row is one group's only spot, with each speaker's level there in decibels. The street is at
-// 50 dB and the margins are 6 dB. A window is its limit and its levels.
-pub fn puzzle_of(rows: List<List<Int>>, windows: List<(Int, List<Int>)> = []) -> Puzzle {
-  Puzzle {
-    street_noise: 500,
-    groups: rows.map(row => Dancers { margin: 60, spots: [spot_of(row)] }),
-    windows: windows.map(((limit, row)) => Neighbor { limit: 10 * limit, spot: spot_of(row) }),
-  }
-}
-
-fn spot_of(decibels: [Int]) -> Spot { Spot { levels: decibels.map(level => Level(10 * level)) } }
-
-// The levels are drawn so that a fair share of puzzles work, clash and disturb a window.
-pub fn random_puzzle(seed: u64, group_count: Size) -> Puzzle {
-  var rng = random.new(seed)
-  groups = List.filled_by(group_count, group => Dancers {
-    margin: rng.below(90),
-    spots: List.filled_by(1 + rng.below(2), _ => Spot {
-      levels: List.filled_by(
-        group_count,
-        speaker => Level(
-          if speaker == group { 700 + rng.below(200) } else { 500 + rng.below(250) }
-        ),
-      ),
-    }),
-  })
-
-  windows = List.filled_by(rng.below(3), _ => Neighbor {
-    limit: 450 + rng.below(150),
-    spot: Spot { levels: List.filled_by(group_count, _ => Level(450 + rng.below(250))) },
-  })
-
-  Puzzle { street_noise: 450 + rng.below(100), groups, windows }
-}
-
-pub fn every_setting(count: Size) -> List<List<Step>> {
-  List.filled_by(
-    21.pow(count),
-    code => List.filled_by(count, dial => Step(code / 21.pow(dial) % 21)),
-  )
-}
-
-fn power(tenths: Int) -> F64 { F64(10).pow(F64(tenths) / 100.0) }
-
-fn power_at(spot: Spot, speaker: Size, dials: [Step]) -> F64 {
-  if dials[speaker] == 0 { 0.0 } else { power(spot.levels[speaker] - 400 + 20 * dials[speaker]) }
-}
-
-// An exact tie counts as enough, so the floats get a hair of room.
-const hair = 1.000_000_1
-
-pub fn model_hears(puzzle: Puzzle, group: Size, dials: [Step]) -> Bool {
-  puzzle.groups[group].spots.all(spot => {
-    var rest = power(puzzle.street_noise)
-    for other in 0..dials.size {
-      if other != group { rest += power_at(spot, other, dials) }
-    }
-
-    power_at(spot, group, dials) * hair >= rest * power(puzzle.groups[group].margin)
-  })
-}
-
-pub fn model_is_quiet(window: Neighbor, dials: [Step]) -> Bool {
-  var total = 0.0
-  for speaker in 0..dials.size { total += power_at(window.spot, speaker, dials) }
-  total <= power(window.limit) * hair
 }
