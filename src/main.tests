@@ -11,8 +11,10 @@ import ./example { at }
 import ./grid { Area }
 import ./plaza { Group, Speaker, Window }
 import ./testing/drawn_plazas {
-  one_turn_short, solved_example, speaker_among_dancers, speaker_in_row,
+  keys_that_solve_example, one_turn_short, solved_example, speaker_among_dancers, speaker_in_row,
+  with_many_windows,
 }
+import ./testing/screen { as_typed, status_on }
 
 with Env = FakeEnv { vars: Map(), arguments: ["plaza.json"] },
   Fs, Disk, FileInfo, FileControl = FakeDisk.new(),
@@ -273,7 +275,7 @@ test "p leaves alone a file that it can't read, a folder and a device" {
   Stdin.after(500ms, "p")
   Stdin.after(2s, "q")
   code = main_while(() => {
-    status = screen_text().lines()[21]
+    status = status_on(screen_text())
     expect status.starts_with("Not printed") and status.contains(name) and status.contains(why)
   })
 
@@ -318,7 +320,7 @@ test "the sheet never replaces the plaza's file" {
 test "the sheet doesn't take the place of a file that's yet to be saved" {
   run_as_written()
   Env.arguments = ["plaza.json", "--example", "--sheet", "./plaza.json"]
-  Stdin.after(0s, "\t\t lllllrrrr \t\t hhhhhRRRR \t\t kkkkrrrr p")
+  Stdin.after(0s, as_typed(keys_that_solve_example + "p"))
   Stdin.after(1s, "q")
   expect main() == 0 and Storage.open("plaza.json").saved == solved_example()
 }
@@ -345,24 +347,14 @@ test "a file that's deleted meanwhile is saved again, and the sheet doesn't take
   expect Storage.open("plaza.json").saved == solved_example()
 }
 
-// Its file is larger than its sheet, so a disk can have room for the sheet alone.
-fn plaza_with_many_windows() -> Plaza {
-  var drawn = solved_example()
-  for column in 0..20 {
-    drawn.windows.push(Window { square: at(column, 18), limit: 80 })
-  }
-
-  drawn
-}
-
 fn leave_room_only_for_a_sheet() {
-  Fs.max_file_size = storage.encode(plaza_with_many_windows()).size - 1
+  Fs.max_file_size = storage.encode(with_many_windows(solved_example())).size - 1
 }
 
 test "the sheet doesn't take the place of a deleted file that can't be saved again" {
   run_as_written()
   Env.arguments = ["plaza.json", "--sheet", "./plaza.json"]
-  put_in_file(plaza_with_many_windows())
+  put_in_file(with_many_windows(solved_example()))
   leave_room_only_for_a_sheet()
   Stdin.after(2s, "p")
   Stdin.after(3s, "q")
@@ -372,7 +364,7 @@ test "the sheet doesn't take the place of a deleted file that can't be saved aga
 test "p writes the sheet just when it has a file of its own, whatever the two are called" {
   run_as_written()
   Fs.ignores_case = true
-  put_in_file(plaza_with_many_windows())
+  put_in_file(with_many_windows(solved_example()))
   file_details.make_symlink("plaza.json", "link")
   file_details.make_symlink(".", "this")
   (file, sheet_name) = each(
@@ -390,7 +382,7 @@ test "p writes the sheet just when it has a file of its own, whatever the two ar
   Stdin.after(2s, "p")
   Stdin.after(3s, "q")
   code = main_while(() => if is_deleted { io.remove("plaza.json") })
-  expect Storage.open("plaza.json").holds(plaza_with_many_windows()) == (code == 0)
+  expect Storage.open("plaza.json").holds(with_many_windows(solved_example())) == (code == 0)
   expect Stdout.out.contains("ready to print") == (sheet_name == "sheet.txt")
   expect io.exists("sheet.txt") == (sheet_name == "sheet.txt")
 }

@@ -1,4 +1,3 @@
-// A Session runs the view with no terminal.
 import ./arrange { Answer }
 import ./example { at }
 import ./grid { Area, Extent, Heading }
@@ -6,34 +5,12 @@ import ./map
 import ./plaza { Group, Name, Plaza, Speaker, Window }
 import ./sheet
 import ./survey { Survey }
-import ./testing/drawn_plazas { facing_a_window, one_turn_short, solved_example, speaker_in_row }
+import ./testing/drawn_plazas {
+  facing_a_window, one_turn_short, keys_that_solve_example, solved_example, speaker_in_row,
+  with_many_windows,
+}
 import ./testing/random_plazas { crowded_plaza, roomy_plaza }
-
-// In these tests' keys, the arrow characters stand for the arrow keys. A search is over before the
-// next key, after one attempt, unless `is_slow`, and then it goes on until the test finishes it.
-fn play(edit app: App, keys: Str, size: (Int, Int) = (80, 24), is_slow: Bool = false) -> Text {
-  var session = ui.Session.new(size)
-  typed =
-    keys.replace("↑", "\x1b[A").replace("↓", "\x1b[B").replace("→", "\x1b[C").replace("←", "\x1b[D")
-  session.send_keys(typed, uses_alt: false)
-  frame = session.render((edit provider) => with ui.View = edit provider {
-    if app.hand is :searching and not is_slow { app.finish_search(Answer.of(app.plaza, 1)) }
-    show(edit app)
-  })
-
-  frame.text()
-}
-
-fn screen_after(plaza: Plaza, keys: Str) -> Text {
-  var app = App.new(plaza)
-  play(edit app, keys)
-}
-
-// The words in the panel beside the map, without its line breaks and padding.
-fn panel_text(screen: Str) -> Text {
-  rows = screen.lines().filter_map(line => line.cut_text("││").1).join(" ")
-  rows.replace("│", " ").words().list().join(" ")
-}
+import ./testing/screen { app_after, panel_text, play, screen_after, status_on }
 
 test "the arrows move the cursor, which stays on the map" {
   expect screen_after(Plaza {}, "→→↓").contains("27 m east, 21 m south")
@@ -215,7 +192,7 @@ test "whatever the names are, each number that she can set is on the status line
     ("\x1b[Z", "Window 4", ", limit 55 dB "),
   )
 
-  status = screen_after(plaza, keys).lines()[21]
+  status = status_on(screen_after(plaza, keys))
   expect status.starts_with(start) and status.contains(figures) and status.ends_with(" m south")
 }
 
@@ -236,18 +213,9 @@ test "a screen of any size can be drawn" (columns: u8, rows: u8) {
   _ = play(edit app, "", (Int(columns), Int(rows)))
 }
 
-fn app_after(plaza: Plaza, keys: Str) -> App {
-  var app = App.new(plaza)
-  _ = play(edit app, keys)
-  app
-}
-
-// Tab goes to each area and then its speaker, and then to the windows.
-const solve_example = "\t\t →→→→→rrrr \t\t ←←←←←RRRR \t\t ↑↑↑↑rrrr "
-
 test "moving and turning the speakers makes the example work" {
-  expect app_after(example.plaza(), solve_example).plaza == solved_example()
-  expect screen_after(example.plaza(), solve_example).contains("✓ This plan works")
+  expect app_after(example.plaza(), keys_that_solve_example).plaza == solved_example()
+  expect screen_after(example.plaza(), keys_that_solve_example).contains("✓ This plan works")
 }
 
 test "the verdict follows a speaker while it's carried, and Esc puts it back" {
@@ -408,9 +376,9 @@ test "a name can't have a control character" {
 }
 
 test "u undoes a whole move or a removal, and U does it again" {
-  expect app_after(example.plaza(), solve_example + "xu").plaza == solved_example()
-  expect app_after(example.plaza(), solve_example + "uuu").survey.plaza == example.plaza()
-  expect app_after(example.plaza(), solve_example + "uuuUUU").plaza == solved_example()
+  expect app_after(example.plaza(), keys_that_solve_example + "xu").plaza == solved_example()
+  expect app_after(example.plaza(), keys_that_solve_example + "uuu").survey.plaza == example.plaza()
+  expect app_after(example.plaza(), keys_that_solve_example + "uuuUUU").plaza == solved_example()
 }
 
 test "a move that goes nowhere isn't a change, and a new change ends redoing" {
@@ -466,6 +434,7 @@ test "p prints nothing while something is in hand" {
 
 test "letters move the cursor too, and Shift takes long strides" {
   expect app_after(Plaza {}, "hhkjjl\x1b[1;2C").cursor == at(15, 10)
+  expect app_after(Plaza {}, "w hhkjjl ").plaza.windows[0].square == at(10, 10)
 }
 
 test "v shows how loud the music is on open ground" {
@@ -533,17 +502,8 @@ test "with a suggestion in hand, p and q are refused, and the help and the sound
   expect screen_after(one_turn_short(), "a?\x1b").contains("Turn B")
 }
 
-fn plaza_that_scrolls() -> Plaza {
-  var plaza = one_turn_short()
-  for column in 0..20 {
-    plaza.windows.push(Window { square: at(column, 18), limit: 80 })
-  }
-
-  plaza
-}
-
 test "a suggestion's changes are in view at first, and it scrolls" {
-  plaza = plaza_that_scrolls()
+  plaza = with_many_windows(one_turn_short())
   expect screen_after(plaza, "\x1b[6~a").contains("Turn B")
   expect screen_after(plaza, "a\x1b[6~").contains("#24")
   expect screen_after(plaza, "a↓↓j") == screen_after(plaza, "a")
@@ -564,7 +524,7 @@ test "where there's no suggestion, nothing changes and the status line says why"
   )
 
   var app = App.new(plaza)
-  expect play(edit app, "a").lines()[21].trim_end() == reason
+  expect status_on(play(edit app, "a")) == reason
   expect app.hand is :empty and app.plaza == plaza and app.survey.plaza == plaza
 }
 
@@ -580,13 +540,15 @@ test "a does nothing with something in hand" {
 }
 
 test "during a search the status line says so, and other keys than Esc do nothing" {
-  var app = App.new(plaza_that_scrolls())
+  var app = App.new(with_many_windows(one_turn_short()))
   screen = play(edit app, "\t\ta", is_slow: true)
-  expect screen.lines()[21].trim_end() == "Searching… Esc stops it."
+  expect status_on(screen) == "Searching… Esc stops it."
 
   key = each("↑↓←→hjkl\t \rgwsfaxnrR+=-<>uUvpq?".char_list().map(char => "{char}") + ["\x1b[6~"])
   expect play(edit app, key, is_slow: true) == screen
-  expect app.plaza == plaza_that_scrolls() and not app.wants_sheet and not app.shows_sound
+  expect app.plaza == with_many_windows(one_turn_short())
+    and not app.wants_sheet
+    and not app.shows_sound
 }
 
 test "Esc stops a search, and its answer is then ignored, even during the next one" {

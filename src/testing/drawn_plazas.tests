@@ -12,10 +12,23 @@ pub fn solved_example() -> Plaza {
   solved
 }
 
+// These do that by hand. Tab goes to each area and then its speaker, and then to the windows.
+pub const keys_that_solve_example = "\t\t →→→→→rrrr \t\t ←←←←←RRRR \t\t ↑↑↑↑rrrr "
+
 // The solved example, but with B's speaker facing away from its dancers.
 pub fn one_turn_short() -> Plaza {
   var plaza = solved_example()
   plaza.groups[1].speaker.heading = :west
+  plaza
+}
+
+// Adds twenty windows to a form of the example, which then has more results than fit on the screen,
+// and a file that's larger than its sheet.
+pub fn with_many_windows(take plaza: Plaza) -> Plaza {
+  for column in 0..20 {
+    plaza.windows.push(Window { square: at(column, 18), limit: 80 })
+  }
+
   plaza
 }
 
