@@ -1,0 +1,120 @@
+// What the a key does. The search itself is tested in arrange.tests.
+import ./app { App }
+import ./arrange { Answer }
+import ./example { at }
+import ./plaza { Plaza, Speaker }
+import ./testing/drawn_plazas {
+  facing_a_window, one_turn_short, solved_example, speaker_in_row, with_many_windows,
+}
+import ./testing/screen { app_after, panel_text, play, screen_after, status_on }
+import ./wording
+
+// What's suggested
+
+test "a suggestion is on the map and in the figures, with its changes under the headline" {
+  screen = screen_after(one_turn_short(), "a")
+  expect screen.contains("B→b b b b") and screen.contains("keep") and screen.contains("escape drop")
+  expect panel_text(screen).starts_with(
+    "✓ This plan works Turn B (Tango) to face east. Group Dial Lead Need A Fan dance 10 6.8 6 "
+      + "B Tango 10 6.8 6 C Drum yangge 10 6.7 6"
+  )
+}
+
+test "a move is given in meters, as on the sheet" {
+  drawn = facing_a_window(52, false)
+  moved = drawn.with_speaker(0, Speaker { square: at(9, 3), heading: :south })
+  expect wording.changes(drawn, moved) == ["Move A to 19, 7 m, facing south."]
+  expect panel_text(screen_after(drawn, "a")).starts_with("✓ This plan works Move A to ")
+  expect panel_text(screen_after(facing_a_window(52, true), "a"))
+    .starts_with("✓ This plan works Turn A to face south. Group Dial Lead Need A 13 ")
+}
+
+test "a suggestion's changes are in view at first, and it scrolls" {
+  plaza = with_many_windows(one_turn_short())
+  expect screen_after(plaza, "\x1b[6~a").contains("Turn B")
+  expect screen_after(plaza, "a\x1b[6~").contains("#24")
+  expect screen_after(plaza, "a↓↓j") == screen_after(plaza, "a")
+}
+
+test "a fixed speaker doesn't stop a free one from being moved away from its area" {
+  var plaza = speaker_in_row(9)
+  plaza.groups[0].speaker.is_fixed = true
+  expect panel_text(screen_after(plaza, "a")).starts_with("✓ This plan works Move B to ")
+}
+
+test "where there's no suggestion, nothing changes and the status line says why" {
+  var touching = example.plaza(), fixed_too_close = speaker_in_row(9)
+  touching.groups[0].area.south_east = at(13, 7)
+  fixed_too_close.groups[1].speaker.is_fixed = true
+  none_found = "No arrangement found. Try more room between the areas, or from the windows."
+  (plaza, reason) = each(
+    (Plaza {}, "There are no groups to arrange."),
+    (solved_example(), "This plan already works."),
+    (touching, "Not arranged: groups are too close."),
+    (fixed_too_close, "Not arranged: groups are too close."),
+    (facing_a_window(48, false), none_found),
+    (facing_a_window(48, true), none_found),
+  )
+
+  var app = App.new(plaza)
+  expect status_on(play(edit app, "a")) == reason
+  expect app.hand is :empty and app.plaza == plaza and app.survey.plaza == plaza
+}
+
+test "a does nothing with something in hand" {
+  held = each("\t ", "\t\t ", "\ts", "g")
+  expect screen_after(one_turn_short(), held + "a") == screen_after(one_turn_short(), held)
+}
+
+// With a suggestion in hand
+
+test "a suggestion is kept with Space or Enter as one change, and dropped with Esc" {
+  expect app_after(one_turn_short(), "a").plaza == one_turn_short()
+  expect app_after(one_turn_short(), each("a ", "a\r", "a uU")).plaza == solved_example()
+  expect not screen_after(one_turn_short(), "a ").contains("Turn B")
+  expect screen_after(one_turn_short(), each("a\x1b", "a u")) == screen_after(one_turn_short(), "")
+  expect app_after(one_turn_short(), "a\x1bu").notice == "There's nothing to undo."
+}
+
+test "with a suggestion in hand, the keys that move or edit do nothing" {
+  // The cursor is on speaker B, and there's a change to undo and one to redo.
+  start = "+--u\t\t\t\ta"
+  key = each("↑↓←→hjkl\tgwsfaxnrR+=-<>uU".char_list())
+  expect screen_after(one_turn_short(), "{start}{key}").contains("Turn B")
+  expect screen_after(one_turn_short(), "{start}{key}") == screen_after(one_turn_short(), start)
+  expect app_after(one_turn_short(), "{start}{key} ").plaza == solved_example()
+}
+
+test "with a suggestion in hand, p and q are refused, and the help and the sound view work" {
+  app = app_after(one_turn_short(), each("ap", "aq"))
+  expect not app.wants_sheet and app.notice.starts_with("First put it down")
+  expect screen_after(one_turn_short(), "av").contains("55  56  #1  56  54  53  54")
+  expect screen_after(one_turn_short(), "a?").contains("Shift")
+  expect screen_after(one_turn_short(), "a?\x1b").contains("Turn B")
+}
+
+// During a search
+
+test "during a search the status line says so, and other keys than Esc do nothing" {
+  var app = App.new(with_many_windows(one_turn_short()))
+  screen = play(edit app, "\t\ta", is_slow: true)
+  expect status_on(screen) == "Searching… Esc stops it."
+
+  key = each("↑↓←→hjkl\t \rgwsfaxnrR+=-<>uUvpq?".char_list().map(char => "{char}") + ["\x1b[6~"])
+  expect play(edit app, key, is_slow: true) == screen
+  expect app.plaza == with_many_windows(one_turn_short())
+    and not app.wants_sheet
+    and not app.shows_sound
+}
+
+test "Esc stops a search, and its answer is then ignored, even during the next one" {
+  answer = Answer.of(one_turn_short())
+  var app = App.new(one_turn_short())
+  expect play(edit app, "a\x1b", is_slow: true) == screen_after(one_turn_short(), "")
+  app.finish_search(answer)
+  expect app.hand is :empty and play(edit app, "u").contains("There's nothing to undo.")
+
+  _ = play(edit app, "-a", is_slow: true)
+  app.finish_search(answer)
+  expect app.hand is :searching and app.survey.plaza == app.plaza
+}
