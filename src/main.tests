@@ -1,11 +1,5 @@
-// These tests run the real main on a fake terminal. Time is simulated, so waiting takes no time.
 import file_details
 import json
-import sockets { FakeSignals }
-import system { FakeDisk, FakeEnv, FakeLog, FakeStdin, FakeStdout }
-import tasks
-import unix { FakeStderr, FakeTerminal }
-import extra/tui
 import ./arrange { Answer }
 import ./example { at }
 import ./grid { Area }
@@ -16,16 +10,7 @@ import ./testing/drawn_plazas {
 }
 import ./testing/screen { as_typed, status_on }
 
-with Env = FakeEnv { vars: Map(), arguments: ["plaza.json"] },
-  Fs, Disk, FileInfo, FileControl = FakeDisk.new(),
-  Log = FakeLog.new(),
-  Signals = FakeSignals.new(),
-  Stderr = FakeStderr {},
-  Stdin = FakeStdin { input: [], stays_open: true },
-  Stdout, Console = FakeStdout.new(),
-  Terminal = FakeTerminal.new()
-
-fn saved_window_count() -> Int? { Storage.open("plaza.json").saved?.windows.size }
+with main
 
 test "q quits, and the terminal is put back" {
   // If the q were lost, the program would rightly keep running.
@@ -57,16 +42,9 @@ test "it says so if there's no terminal" {
 
 test "a change is saved while the program runs, and the next run has it" {
   run_as_written()
-  Stdin.after(1s, "w")
-  Stdin.after(3s, "q")
-  (code, count_meanwhile) = tasks.all(
-    () => main(),
-    () => {
-      _ = tasks.sleep(2s)
-      saved_window_count()
-    },
-  )
-  expect code == 0 and count_meanwhile == 1
+  Stdin.after(500ms, "w")
+  Stdin.after(2s, "q")
+  expect main_while(() => { expect saved_window_count() == 1 }) == 0
 
   Stdin.after(1s, "\x1b[Cwq")
   expect main() == 0 and saved_window_count() == 2
@@ -94,8 +72,6 @@ test "--example starts a new file, and never replaces a plaza" {
   expect main() == 0 and saved_window_count() == 5
   expect main() == 1 and saved_window_count() == 5
 }
-
-fn put_in_file(plaza: Plaza) { io.save("plaza.json", storage.encode(plaza)) }
 
 test "the speakers in an older file are free, and one that's fixed is still so in the next run" {
   run_as_written()
@@ -174,7 +150,7 @@ test "Ctrl-C drops the move that's in hand, even if it could never be put down" 
   put_in_file(solved_example())
   Stdin.after(1s, "\t lllllllll")
   Stdin.after(3s, "\x03")
-  expect main() == 130 and Storage.open("plaza.json").saved == solved_example()
+  expect main() == 130 and in_file() == solved_example()
 }
 
 test "p writes nothing if no setting works" {
@@ -314,7 +290,7 @@ test "the sheet never replaces the plaza's file" {
   put_in_file(solved_example())
   Stdin.after(1s, "p")
   Stdin.after(2s, "q")
-  expect main() == 0 and Storage.open("plaza.json").saved == solved_example()
+  expect main() == 0 and in_file() == solved_example()
 }
 
 test "the sheet doesn't take the place of a file that's yet to be saved" {
@@ -322,20 +298,7 @@ test "the sheet doesn't take the place of a file that's yet to be saved" {
   Env.arguments = ["plaza.json", "--example", "--sheet", "./plaza.json"]
   Stdin.after(0s, as_typed(keys_that_solve_example + "p"))
   Stdin.after(1s, "q")
-  expect main() == 0 and Storage.open("plaza.json").saved == solved_example()
-}
-
-// Runs main, while someone else does something after a second.
-fn main_while<E>(meddle: fn() fails E) -> u8 {
-  (code, _) = tasks.all(
-    () => main(),
-    () => {
-      _ = tasks.sleep(1s)
-      meddle()
-    },
-  )
-
-  code
+  expect main() == 0 and in_file() == solved_example()
 }
 
 test "a file that's deleted meanwhile is saved again, and the sheet doesn't take its place" {
@@ -344,7 +307,7 @@ test "a file that's deleted meanwhile is saved again, and the sheet doesn't take
   put_in_file(solved_example())
   Stdin.after(2s, each("pq", "q"))
   expect main_while(() => io.remove("plaza.json")) == 0
-  expect Storage.open("plaza.json").saved == solved_example()
+  expect in_file() == solved_example()
 }
 
 fn leave_room_only_for_a_sheet() {
@@ -382,7 +345,7 @@ test "p writes the sheet just when it has a file of its own, whatever the two ar
   Stdin.after(2s, "p")
   Stdin.after(3s, "q")
   code = main_while(() => if is_deleted { io.remove("plaza.json") })
-  expect Storage.open("plaza.json").holds(with_many_windows(solved_example())) == (code == 0)
+  expect (in_file() == with_many_windows(solved_example())) == (code == 0)
   expect Stdout.out.contains("ready to print") == (sheet_name == "sheet.txt")
   expect io.exists("sheet.txt") == (sheet_name == "sheet.txt")
 }
@@ -442,11 +405,11 @@ test "a drawing that an editor has written over isn't lost at quit" {
 
 test "a file that's deleted behind a link is saved again" {
   run_as_written()
-  io.save("real.json", storage.encode(solved_example()))
+  put_in_file(solved_example(), "real.json")
   file_details.make_symlink("real.json", "plaza.json")
   Stdin.after(2s, "q")
   expect main_while(() => io.remove("real.json")) == 0
-  expect Storage.open("real.json").saved == solved_example()
+  expect in_file("real.json") == solved_example()
 }
 
 test "the screen says so if a deleted file can't be saved again" {
@@ -458,12 +421,6 @@ test "the screen says so if a deleted file can't be saved again" {
   expect main_while(() => io.remove_tree("stick")) == 1 and Stdout.out.contains("Not saved")
 }
 
-fn screen_text() -> Text {
-  var screen = tui.Pane.new(80, 24, 0)
-  _ = screen.push(Stdout.out)
-  screen.frame(0).text()
-}
-
 test "the warning goes when a later try saves the plaza, without waiting for a key" {
   run_as_written()
   Env.arguments = ["stick/plaza.json"]
@@ -471,8 +428,7 @@ test "the warning goes when a later try saves the plaza, without waiting for a k
   code = main_while(() => {
     expect screen_text().contains("Not saved")
     io.make_folders("stick")
-    _ = tasks.sleep(1s)
-    expect io.exists("stick/plaza.json") and not screen_text().contains("Not saved")
+    expect not next_screen().contains("Not saved") and io.exists("stick/plaza.json")
   })
 
   expect code == 0
@@ -559,30 +515,22 @@ fn check_saving(events: [Event], is_link: Bool) {
   io.save("real.json", drawing_after(0))
   if is_link { file_details.make_symlink("real.json", "link.json") }
   Env.arguments = [if is_link { "link.json" } else { "real.json" }]
-  for at, event in events {
-    if not event.key.is_empty() { Stdin.after(1s * (at + 1), event.key) }
-  }
-
-  Stdin.after(1s * (events.size + 1), "q")
-  (code, history) = tasks.all(
-    () => main(),
-    () => {
-      var so_far = History { own_work: drawing_after(0) }
-      _ = tasks.sleep(500ms)
-      for event in events {
-        should_save = so_far.add(event)
-        _ = tasks.sleep(1s)
-        is_saved = real_file_means(drawing_after(so_far.changes))
-        if is_saved { so_far.own_work = drawing_after(so_far.changes) }
-        if should_save {
-          expect screen_text().contains("Not saved") != is_saved
-          expect is_saved or so_far.others_work is not none or so_far.is_disk_full
-        }
+  type_in_turn(events.map(event => event.key) + ["q"])
+  (code, history) = main_and_result_of(() => {
+    var so_far = History { own_work: drawing_after(0) }
+    for event in events {
+      should_save = so_far.add(event)
+      is_warned = next_screen().contains("Not saved")
+      is_saved = real_file_means(drawing_after(so_far.changes))
+      if is_saved { so_far.own_work = drawing_after(so_far.changes) }
+      if should_save {
+        expect is_warned != is_saved
+        expect is_saved or so_far.others_work is not none or so_far.is_disk_full
       }
+    }
 
-      so_far
-    },
-  )
+    so_far
+  })
 
   drawing = drawing_after(history.changes)
   expect if real_file_means(drawing) {
@@ -680,22 +628,17 @@ test "p leaves the last sheet alone until the speaker is moved away, and the mov
   last_sheet = sheet.of(Survey.of(solved_example())) else panic("it works")
   io.save("arrangement.txt", last_sheet)
   Stdin.after(500ms, "p")
-  Stdin.after(1500ms, "\t\t\t\t \x1b[B\x1b[B")
-  Stdin.after(2500ms, " p")
-  Stdin.after(3500ms, "uq")
+  type_in_turn([as_typed("\t\t\t\t ↓↓"), " p", "uq"])
   code = main_while(() => {
     expect screen_text().contains("✗ Groups are too close")
     expect screen_text().contains("Not printed: groups are too close.")
     expect io.read_text("arrangement.txt") == last_sheet
 
-    _ = tasks.sleep(1s)
-    expect screen_text().contains("✓ This plan works") and screen_text().contains("put down")
-
-    _ = tasks.sleep(1s)
-    expect Storage.open("plaza.json").saved == speaker_in_row(11)
+    expect next_screen().contains("✓ This plan works") and screen_text().contains("put down")
+    expect next_screen().contains("ready to print") and in_file() == speaker_in_row(11)
   })
 
-  expect code == 0 and Storage.open("plaza.json").saved == speaker_in_row(9)
+  expect code == 0 and in_file() == speaker_in_row(9)
   expect io.read_text("arrangement.txt") == sheet.of(Survey.of(speaker_in_row(11)))
 }
 
@@ -704,7 +647,7 @@ test "Ctrl-C drops a search or a suggestion" {
   put_in_file(one_turn_short())
   Stdin.after(1s, "a")
   Stdin.after(each(1s, 2s), "\x03")
-  expect main() == 130 and Storage.open("plaza.json").saved == one_turn_short()
+  expect main() == 130 and in_file() == one_turn_short()
 }
 
 test "a search that's stopped and begun again is answered for the drawing as it is then" {
@@ -716,20 +659,8 @@ test "a search that's stopped and begun again is answered for the drawing as it 
     expect screen_text().contains("Turn B (Tango) to face east.")
   }) == 0
 
-  expect Storage.open("plaza.json").saved == Plaza { ..solved_example(), street_noise: 49 }
+  expect in_file() == Plaza { ..solved_example(), street_noise: 49 }
 }
-
-// Types one of these each second, beginning just after `main_while` starts to meddle.
-fn type_in_turn(turns: [Str]) {
-  for at, keys in turns { Stdin.after(1500ms + 1s * at, keys) }
-}
-
-fn next_screen() -> Text {
-  _ = tasks.sleep(1s)
-  screen_text()
-}
-
-fn in_file() -> Plaza? { Storage.open("plaza.json").saved }
 
 test "a suggestion for the sample is saved and printed only once it's kept, and u takes it back" {
   run_as_written()
