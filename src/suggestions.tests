@@ -1,13 +1,21 @@
 // What the a key does. The search itself is tested in arrange.tests.
+import io
 import ./app { App }
 import ./arrange { Answer }
 import ./example { at }
+import ./main { in_file, main_while, next_screen, put_in_file, screen_text, type_in_turn }
 import ./plaza { Plaza, Speaker }
+import ./sheet
+import ./survey { Survey }
 import ./testing/drawn_plazas {
   facing_a_window, one_turn_short, solved_example, speaker_in_row, with_many_windows,
 }
 import ./testing/screen { app_after, panel_text, play, screen_after, status_on }
 import ./wording
+
+with main
+
+const none_found = "No arrangement found. Try more room between the areas, or from the windows."
 
 // What's suggested
 
@@ -46,7 +54,6 @@ test "where there's no suggestion, nothing changes and the status line says why"
   var touching = example.plaza(), fixed_too_close = speaker_in_row(9)
   touching.groups[0].area.south_east = at(13, 7)
   fixed_too_close.groups[1].speaker.is_fixed = true
-  none_found = "No arrangement found. Try more room between the areas, or from the windows."
   (plaza, reason) = each(
     (Plaza {}, "There are no groups to arrange."),
     (solved_example(), "This plan already works."),
@@ -117,4 +124,61 @@ test "Esc stops a search, and its answer is then ignored, even during the next o
   _ = play(edit app, "-a", is_slow: true)
   app.finish_search(answer)
   expect app.hand is :searching and app.survey.plaza == app.plaza
+}
+
+// In the whole program, where the search runs beside the screen
+
+test "Ctrl-C drops a search or a suggestion" {
+  run_as_written()
+  put_in_file(one_turn_short())
+  Stdin.after(1s, "a")
+  Stdin.after(each(1s, 2s), "\x03")
+  expect main.main() == 130 and in_file() == one_turn_short()
+}
+
+test "a search that's stopped and begun again is answered for the drawing as it is then" {
+  run_as_written()
+  put_in_file(one_turn_short())
+  Stdin.after(500ms, each("-a", "-a\x1ba", "a\x1b-a"))
+  Stdin.after(2s, " q")
+  expect main_while(() => {
+    expect screen_text().contains("Turn B (Tango) to face east.")
+  }) == 0
+
+  expect in_file() == Plaza { ..solved_example(), street_noise: 49 }
+}
+
+test "a suggestion for the sample is saved and printed only once it's kept, and u takes it back" {
+  run_as_written()
+  put_in_file(example.plaza())
+  type_in_turn(["a", "p", "q", "\x1b", "a", " p", "a", "u", "q"])
+  code = main_while(() => {
+    first = next_screen()
+    expect first.contains("✓ This plan works")
+      and first.count("│Move ") + first.count("│Turn ") == 3
+    expect next_screen().contains("First put it down") and not io.exists("arrangement.txt")
+    expect next_screen().contains("First put it down") and in_file() == example.plaza()
+    expect next_screen().contains("✗ No setting works")
+    expect next_screen() == first
+
+    expect next_screen().contains("ready to print")
+    kept = in_file() else panic("it's saved")
+    expect io.read_text("arrangement.txt") == sheet.of(Survey.of(kept))
+    expect next_screen().contains("This plan already works.")
+    expect next_screen().contains("✗ No setting works") and in_file() == example.plaza()
+  })
+
+  expect code == 0
+}
+
+test "the sample can't be arranged while speaker A is fixed" {
+  set_time_limit(120s)
+  run_as_written()
+  put_in_file(example.plaza())
+  type_in_turn(["\t\tfa", "q"])
+  expect main_while(() => { expect next_screen().contains(none_found) }) == 0
+
+  type_in_turn(["\t\t", "fa", " q"])
+  expect main_while(() => { expect next_screen().contains("power 100 dB, fixed") }) == 0
+  expect in_file() == Answer.of(example.plaza()).suggested
 }
