@@ -6,6 +6,7 @@ import ./testing/drawn_plazas {
   keys_that_solve_example, solved_example, speaker_among_dancers, speaker_in_row, with_many_windows,
 }
 import ./testing/screen { as_typed, status_on }
+import ./testing/sheet_reader { labeled_rows, sheet_for }
 
 with main
 
@@ -60,17 +61,6 @@ test "p writes the sheet for the plaza as it is at that moment" {
   expect main() == 0 and io.read_text("arrangement.txt").contains("street at 49 dB")
 }
 
-// What's past the east edge of the sample's map, in each row that has something there.
-fn labels_on(printed: Str) -> List<(Int, Text)> {
-  var found = List<(Int, Text)>()
-  for row, line in printed.lines().filter(line => line.contains("· ")) {
-    chars = line.char_list().map(char => "{char}")
-    if chars.size > 48 { found.push((row, chars[50..].join(""))) }
-  }
-
-  found
-}
-
 test "p and --print give the same sheet, with the names beside its map" {
   run_as_written()
   put_in_file(solved_example())
@@ -81,12 +71,13 @@ test "p and --print give the same sheet, with the names beside its map" {
   Env.arguments = ["plaza.json"]
   Stdin.after(1s, "pq")
   expect main() == 0 and Fs.files["arrangement.txt"] == printed
-  expect labels_on(io.read_text("arrangement.txt")) == [
-    (0, "#1 Block 1, #2 Block 2"),
-    (5, "A Fan dance, B Tango"),
-    (11, "C Drum yangge"),
-    (12, "#3 Mrs. Wu"),
-    (16, "#4 Clinic"),
+  expect printed == sheet_for(solved_example())
+  expect labeled_rows(solved_example()) == [
+    (0, 0, "  0 · · · · #1· · · · · · · · · · · #2· · · · ·   #1 Block 1, #2 Block 2"),
+    (0, 5, " 10 · · · a a a a A←· · · · · B→b b b b · · · ·   A Fan dance, B Tango"),
+    (0, 11, "    · · · · · · · · · · C↓· · · · · · · · · · ·   C Drum yangge"),
+    (0, 12, "    · · · · · · · · c*c c c c · · · · · · · · #3  #3 Mrs. Wu"),
+    (0, 16, "    #4· · · · · · · · · · · · · · · · · · · · ·   #4 Clinic"),
   ]
 }
 
@@ -97,12 +88,14 @@ test "the labels follow when a window is removed and a name is cleared" {
   Stdin.after(2s, "\x7f".repeat(5) + "\r")
   Stdin.after(3s, "\t\t\t\txpq")
   expect main() == 0
-  expect labels_on(io.read_text("arrangement.txt")) == [
-    (0, "#1 Block 2"),
-    (5, "A Fan dance"),
-    (11, "C Drum yangge"),
-    (12, "#2 Mrs. Wu"),
-    (16, "#3 Clinic"),
+  changed = in_file() else panic("it's saved")
+  expect io.read_text("arrangement.txt") == sheet_for(changed)
+  expect labeled_rows(changed) == [
+    (0, 0, "  0 · · · · · · · · · · · · · · · · #1· · · · ·   #1 Block 2"),
+    (0, 5, " 10 · · · a a a a A←· · · · · B→b b b b · · · ·   A Fan dance"),
+    (0, 11, "    · · · · · · · · · · C↓· · · · · · · · · · ·   C Drum yangge"),
+    (0, 12, "    · · · · · · · · c*c c c c · · · · · · · · #2  #2 Mrs. Wu"),
+    (0, 16, "    #3· · · · · · · · · · · · · · · · · · · · ·   #3 Clinic"),
   ]
 }
 
@@ -140,7 +133,7 @@ test "p writes what --print gives where there's no file, an empty one or an earl
   expect main() == 0
   printed = copy Stdout.out
 
-  earlier = sheet.of(Survey.of(speaker_in_row(11))) else panic("it works")
+  earlier = sheet_for(speaker_in_row(11))
   found: Text? = each(none, "", earlier)
   if found is some(contents) { Fs.write_file("other.json", contents) }
   Env.arguments = ["plaza.json", "--sheet", "other.json"]
@@ -176,7 +169,7 @@ test "whatever a file holds, p replaces it just when it's empty or has a sheet's
   Stdin.after(500ms, "p")
   Stdin.after(2s, "q")
   code = main_while(() => if parts is [] | [:title] | [:title, :line_end | :cr_lf, ..] {
-    expect io.read_text("real.txt") == sheet.of(Survey.of(solved_example()))
+    expect io.read_text("real.txt") == sheet_for(solved_example())
     expect screen_text().contains("The arrangement is in {name}")
   } else {
     expect Fs.files["real.txt"] == contents
@@ -363,7 +356,7 @@ test "--print lists the areas that touch, and then the speakers that are too clo
 test "p leaves the last sheet alone until the speaker is moved away, and the move can be undone" {
   run_as_written()
   put_in_file(speaker_in_row(9))
-  last_sheet = sheet.of(Survey.of(solved_example())) else panic("it works")
+  last_sheet = sheet_for(solved_example())
   io.save("arrangement.txt", last_sheet)
   Stdin.after(500ms, "p")
   type_in_turn([as_typed("\t\t\t\t ↓↓"), " p", "uq"])
@@ -377,5 +370,5 @@ test "p leaves the last sheet alone until the speaker is moved away, and the mov
   })
 
   expect code == 0 and in_file() == speaker_in_row(9)
-  expect io.read_text("arrangement.txt") == sheet.of(Survey.of(speaker_in_row(11)))
+  expect io.read_text("arrangement.txt") == sheet_for(speaker_in_row(11))
 }

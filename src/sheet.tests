@@ -2,6 +2,9 @@ import ./example { at }
 import ./grid { Area, Extent, Side }
 import ./plaza { Speaker }
 import ./testing/drawn_plazas { solved_example }
+import ./testing/sheet_reader {
+  labeled_rows, legend_line, lists_under, printed_strips, sheet_for, strips_and_bare_rows,
+}
 
 test "the whole sheet" {
   // A stronger or weaker speaker gives the same sound at another step.
@@ -77,23 +80,12 @@ fn wide_plaza(columns: Side) -> Plaza {
   }
 }
 
-const legend_line = "A→ speaker and the way it faces   a dancing area   * worst spot   #1 window"
-
-// The blocks of lines between the table of speakers and the legend.
-fn printed_strips(plaza: Plaza) -> List<List<Text>> {
-  text = of(Survey.of(plaza)) else panic("there's no sheet")
-  blocks = text.split_text("\n\n").list()
-  legend = blocks.find_where(block => block.starts_with("A→ speaker")) else panic("no legend")
-  expect text.lines().count(line => line == legend_line) == 1
-  blocks[3..legend].map(block => block.lines().map(line => "{line}"))
-}
-
 const first_ruler = "    0         10        20        30        40        50        60"
 
 test "a map of 76 m is printed whole" {
   [strip] = printed_strips(wide_plaza(38)) else panic("it isn't in one piece")
-  expect strip.size == 20 and strip[0] == first_ruler + "        70"
-  expect strip[5] == "    " + "· ".repeat(33) + "a A→a a ·"
+  expect strip.list.is_empty() and strip.ruler == first_ruler + "        70"
+  expect strip.rows[4] == "    " + "· ".repeat(33) + "a A→a a ·"
 }
 
 test "a map of 78 m is printed in two strips" {
@@ -101,16 +93,16 @@ test "a map of 78 m is printed in two strips" {
   expect setting.dials == [10] and setting.worst_spots[0].lead == 72
 
   [west, east] = printed_strips(wide_plaza(39)) else panic("it isn't in two strips")
-  expect west.size == 20 and west[0] == first_ruler
-  expect west[5] == "    " + "· ".repeat(33) + "a A→"
-  expect east.size == 20 and east[0] == "    70"
-  expect east[5..8] == ["    a a · ·", " 10 a a · ·", "    · · · ·"]
+  expect west.list.is_empty() and west.ruler == first_ruler
+  expect west.rows[4] == "    " + "· ".repeat(33) + "a A→"
+  expect east.list.is_empty() and east.ruler == "    70"
+  expect east.rows[4..7] == ["    a a · ·", " 10 a a · ·", "    · · · ·"]
 }
 
 test "a map of 200 m is printed in three strips" {
   strips = printed_strips(wide_plaza(100))
-  expect strips.map(strip => strip[1].count("·")) == [35, 35, 30]
-  expect strips.map(strip => strip[0]) == [
+  expect strips.map(strip => strip.rows[0].count("·")) == [35, 35, 30]
+  expect strips.map(strip => strip.ruler) == [
     first_ruler,
     "    70        80        90        100       110       120       130",
     "    140       150       160       170       180       190",
@@ -142,9 +134,9 @@ test "a map of any width fits in 80 columns, and shows each square once, where i
   survey = Survey.of(plaza)
   var seen = Set<Square>()
   for strip in printed_strips(plaza) {
-    expect strip.all(line => unicode.display_width(line) <= 80)
-    west = strip[0].words().first()?.to_int() else panic("there's no ruler")
-    for row, line in strip[1..] {
+    expect strip.list.is_empty() and strip.lines().all(line => unicode.display_width(line) <= 80)
+    west = strip.ruler.words().first()?.to_int() else panic("there's no ruler")
+    for row, line in strip.rows {
       expect line[..4].trim() == if row % 5 == 0 { "{2 * row}" } else { "" }
       for offset, pair in line[4..].char_list().chunks(2).list() {
         square = at(west / 2 + offset, row)
@@ -153,7 +145,7 @@ test "a map of any width fits in 80 columns, and shows each square once, where i
         shown = pair.map(char => "{char}").join("")
         expect shown.trim_end() == map.tile(survey, square).text.trim_end()
         if offset % 5 == 0 {
-          expect strip[0][4 + 2 * offset..].words().first() == "{2 * square.column}"
+          expect strip.ruler[4 + 2 * offset..].words().first() == "{2 * square.column}"
         }
       }
     }
@@ -175,26 +167,6 @@ fn small_plaza(columns: Side, name: Name, windows: List<Window>) -> Plaza {
     ],
     windows,
   }
-}
-
-fn without_names(take plaza: Plaza) -> Plaza {
-  for edit group in plaza.groups { group.name = "" }
-  for edit window in plaza.windows { window.name = "" }
-  plaza
-}
-
-// The map's lines that the names make a difference to, each with its strip and its row.
-fn labeled_rows(plaza: Plaza) -> List<(Int, Int, Text)> {
-  bare = printed_strips(without_names(plaza))
-  var found = List<(Int, Int, Text)>()
-  for index, strip in printed_strips(plaza) {
-    expect bare[index].size == plaza.extent.rows + 1 and strip[0] == bare[index][0]
-    for row, line in strip[1..bare[index].size] {
-      if line != bare[index][row + 1] { found.push((index, row, line)) }
-    }
-  }
-
-  found
 }
 
 test "a row's labels go from west to east, whether they're speakers or windows" {
@@ -221,7 +193,7 @@ test "with no names, or only blank ones, there's nothing beside the map" {
   name = each("", " ", "\u{3000}")
   plaza = small_plaza(12, name, [Window { name, square: at(11, 3), limit: 70 }])
   [strip] = printed_strips(plaza) else panic("it isn't in one piece")
-  expect strip == [
+  expect strip.lines() == [
     "    0         10        20",
     "  0 · · · · · · · · · · · ·",
     "    · · · · a*a a · · · · ·",
@@ -305,7 +277,7 @@ fn strewn_plaza(
 
 // Reads the labels as a neighbor would, by the tables' rows and the places that they give.
 fn expect_labels_match_tables(plaza: Plaza) {
-  text = of(Survey.of(plaza)) else panic("there's no sheet")
+  text = sheet_for(plaza)
   blocks = text.split_text("\n\n").list()
   var listed = Map<(Int, Int), Text>()
   for block in blocks.filter(block => block.starts_with("Speaker") or block.starts_with("Window")) {
@@ -317,15 +289,14 @@ fn expect_labels_match_tables(plaza: Plaza) {
     }
   }
 
-  bare = printed_strips(without_names(plaza))
-  for index, strip in printed_strips(plaza) {
-    expect bare[index].size == plaza.extent.rows + 1 and strip[0] == bare[index][0]
+  strips = strips_and_bare_rows(plaza)
+  for index, (strip, bare_rows) in strips {
     west = 35 * index
-    east = if index == bare.size - 1 { plaza.extent.columns } else { west + 35 }
+    east = if index == strips.size - 1 { plaza.extent.columns } else { west + 35 }
     edge = 4 + 2 * (east - west)
-    expect strip.all(line => unicode.display_width(line) <= 80)
+    expect strip.lines().all(line => unicode.display_width(line) <= 80)
     var others = List<Text>()
-    for row, line in strip[1..bare[index].size] {
+    for row, line in strip.rows {
       var fitting = List<Text>()
       for column in west..east {
         label = listed.get((column, row)) else continue
@@ -336,12 +307,12 @@ fn expect_labels_match_tables(plaza: Plaza) {
         }
       }
 
-      squares = bare[index][row + 1]
+      squares = bare_rows[row]
       expect line
         == if fitting.is_empty() { squares } else { squares.pad_end(edge + 2) + fitting.join(", ") }
     }
 
-    expect_list_of(others, strip[bare[index].size..])
+    expect_list_of(others, strip.list)
   }
 }
 
@@ -388,11 +359,6 @@ test "windows that are all ## on the map have their own numbers in their labels"
   plaza = small_plaza(28, "", unnamed + [Window { name: "Inn", square: at(27, 4), limit: 80 }])
   [(0, 4, line)] = labeled_rows(plaza) else panic("it isn't just the last row")
   expect line.ends_with("####  #101 Inn")
-}
-
-// The lines between each strip's last row and the blank line after it.
-fn lists_under(plaza: Plaza) -> List<List<Text>> {
-  printed_strips(plaza).map(strip => copy strip[plaza.extent.rows + 1..])
 }
 
 fn widened_sample(columns: Side) -> Plaza {

@@ -5,12 +5,11 @@ import ./arrange { Answer }
 import ./example { at }
 import ./main { in_file, main_while, next_screen, put_in_file, screen_text, type_in_turn }
 import ./plaza { Plaza, Speaker }
-import ./sheet
-import ./survey { Survey }
 import ./testing/drawn_plazas {
   facing_a_window, one_turn_short, solved_example, speaker_in_row, with_many_windows,
 }
 import ./testing/screen { app_after, panel_text, play, screen_after, status_on }
+import ./testing/sheet_reader { sheet_for }
 import ./wording
 
 with main
@@ -163,7 +162,7 @@ test "a suggestion for the sample is saved and printed only once it's kept, and 
 
     expect next_screen().contains("ready to print")
     kept = in_file() else panic("it's saved")
-    expect io.read_text("arrangement.txt") == sheet.of(Survey.of(kept))
+    expect io.read_text("arrangement.txt") == sheet_for(kept)
     expect next_screen().contains("This plan already works.")
     expect next_screen().contains("✗ No setting works") and in_file() == example.plaza()
   })
