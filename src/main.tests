@@ -53,6 +53,21 @@ test "--example starts a new file, and never replaces a plaza" {
   expect main() == 1 and saved_window_count() == 5
 }
 
+test "wrong options are refused before anything is printed or written" {
+  run_as_written()
+  put_in_file(solved_example())
+  before = copy Fs.files
+  (options, complaint): (List<Text>, Str) = each(
+    (["--print", "--example"], "--print can't go with other options"),
+    (["--print", "--sheet", "s.txt"], "--print can't go with other options"),
+    (["--wrong"], "--wrong"),
+  )
+
+  Env.arguments = ["plaza.json"] + options
+  expect main() == 2 and Stdout.out.is_empty() and Fs.files == before
+  expect Log.lines.any(line => line.contains(complaint))
+}
+
 test "p writes the sheet for the plaza as it is at that moment" {
   run_as_written()
   put_in_file(solved_example())
@@ -308,6 +323,21 @@ test "--print gives the sheet, or names the conflict" {
 
   put_in_file(solved_example())
   expect main() == 0 and Stdout.out.starts_with("SHARING THE DANCE PLAZA")
+}
+
+test "a plaza with no groups isn't printed, by --print or by p" {
+  run_as_written()
+  put_in_file(Plaza { windows: [Window { square: at(0, 0) }] })
+  Env.arguments = ["plaza.json", "--print"]
+  expect main() == 1 and Stdout.out.is_empty() and Stderr.bytes == "plaza: there are no groups\n"
+
+  Env.arguments = ["plaza.json"]
+  type_in_turn(["p", "q"])
+  code = main_while(() => {
+    expect status_on(next_screen()) == "Not printed: there are no groups."
+  })
+
+  expect code == 0 and not io.exists("arrangement.txt")
 }
 
 test "--print refuses a speaker that's in another group's area, beside it or at its corner" {

@@ -1,4 +1,6 @@
-import ./example
+import ./example { at }
+import ./grid { Extent }
+import ./plaza { Group, Plaza, Speaker }
 import ./testing/drawn_plazas { solved_example }
 import ./testing/random_plazas { crowded_plaza, roomy_plaza }
 import ./testing/screen { screen_after }
@@ -47,4 +49,45 @@ test "v shows how loud the music is on open ground" {
   expect screen_after(solved_example(), "v").contains("55  56  #1  56  54  53  54")
   expect screen_after(solved_example(), "vv").contains("#1· ")
   expect screen_after(example.plaza(), "v").contains("Sound levels will show once")
+}
+
+// The two characters that the sound view has for a square.
+fn sound_view_at(plaza: Plaza, square: Square) -> Text {
+  inside = screen_after(plaza, "v").lines()[1 + square.row].char_list()[1..]
+  inside[2 * square.column..2 * square.column + 2].map(char => "{char}").join("")
+}
+
+test "the sound view goes down to 0 dB, and shows -- below that" {
+  plaza = Plaza {
+    extent: Extent { columns: 22, rows: 3 },
+    street_noise: 30,
+    groups: [
+      Group {
+        area: Area.between(at(0, 1), at(0, 1)),
+        speaker: Speaker { square: at(1, 1), heading: :west, power: 70 },
+        margin: 1,
+      },
+    ],
+  }
+
+  expect Survey.of(plaza).accepted()?.dials == [6]
+  expect [14, 16, 18, 20].map(column => sound_view_at(plaza, at(column, 1)))
+    == [" 2", " 1", " 0", "--"]
+}
+
+test "the sound view shows ++ for a level of three figures" {
+  plaza = Plaza {
+    extent: Extent { columns: 6, rows: 3 },
+    street_noise: 80,
+    groups: [
+      Group {
+        area: Area.between(at(3, 1), at(3, 1)),
+        speaker: Speaker { square: at(1, 1), heading: :east, power: 110 },
+        margin: 14,
+      },
+    ],
+  }
+
+  expect Survey.of(plaza).accepted()?.dials == [20]
+  expect sound_view_at(plaza, at(2, 1)) == "++"
 }

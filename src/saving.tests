@@ -2,14 +2,16 @@
 import file_details
 import io
 import json
-import ./example
+import ./example { at }
+import ./grid { Area, Extent }
 import ./main {
   in_file, main_and_result_of, main_while, next_screen, put_in_file, saved_window_count,
   screen_text, type_in_turn,
 }
-import ./plaza { Plaza }
+import ./plaza { Group, Plaza, Speaker, Window }
 import ./storage
 import ./testing/drawn_plazas { solved_example }
+import ./testing/screen { as_typed, status_on }
 
 with main
 
@@ -49,6 +51,32 @@ test "Ctrl-C drops the move that's in hand, even if it could never be put down" 
   Stdin.after(1s, "\t lllllllll")
   Stdin.after(3s, "\x03")
   expect main.main() == 130 and in_file() == solved_example()
+}
+
+test "an area isn't put down or saved while its speaker is on a window" {
+  run_as_written()
+  drawn = Plaza {
+    extent: Extent { columns: 8, rows: 5 },
+    groups: [
+      Group {
+        area: Area.between(at(2, 1), at(3, 2)),
+        speaker: Speaker { square: at(1, 1), heading: :east },
+      },
+    ],
+    windows: [Window { square: at(0, 3), limit: 80 }],
+  }
+
+  put_in_file(drawn)
+  before = copy Fs.files
+  type_in_turn(["\t", as_typed(" ←↓↓ "), "\x1b", "q"])
+  code = main_while(() => {
+    at_first = next_screen()
+    expect status_on(next_screen()) == "No room: window 1 would be on top of speaker A."
+    expect screen_text().contains("put down")
+    expect next_screen() == at_first
+  })
+
+  expect code == 0 and Fs.files == before
 }
 
 // When the disk fails
@@ -109,6 +137,19 @@ test "a different plaza is left alone, and saving goes on once the old one is pu
   })
 
   expect code == 0
+}
+
+test "someone else's plaza isn't taken for this run's, even if it matches the screen" {
+  run_as_written()
+  put_in_file(example.plaza())
+  louder = storage.encode(Plaza { ..example.plaza(), street_noise: 51 })
+  type_in_turn(["+", "q"])
+  code = main_while(() => {
+    io.save("plaza.json", louder)
+    expect next_screen().contains("Not saved") and screen_text().contains("street noise 51 dB")
+  })
+
+  expect code == 1 and Fs.files["plaza.json"] == louder and Stdout.out.contains(louder)
 }
 
 test "a file that an editor has changed is left alone, and the sheet can still be printed" {

@@ -3,11 +3,15 @@ import io
 import ./app { App }
 import ./arrange { Answer }
 import ./example { at }
+import ./grid { Area, Heading, Square }
 import ./main { in_file, main_while, next_screen, put_in_file, screen_text, type_in_turn }
-import ./plaza { Plaza, Speaker }
+import ./plaza { Group, Loudness, Plaza, Speaker }
+import ./sound { Step }
+import ./survey { Survey }
 import ./testing/drawn_plazas {
   facing_a_window, one_turn_short, solved_example, speaker_in_row, with_many_windows,
 }
+import ./testing/plaza_model { model_choices }
 import ./testing/screen { app_after, panel_text, play, screen_after, status_on }
 import ./testing/sheet_reader { sheet_for }
 import ./wording
@@ -70,6 +74,59 @@ test "where there's no suggestion, nothing changes and the status line says why"
 test "a does nothing with something in hand" {
   held = each("\t ", "\t\t ", "\ts", "g")
   expect screen_after(one_turn_short(), held + "a") == screen_after(one_turn_short(), held)
+}
+
+// Ties between single changes
+
+fn expect_suggestion(plaza: Plaza, change: Str) {
+  expect panel_text(screen_after(plaza, "a")).starts_with("✓ This plan works {change} Group Dial")
+}
+
+fn dials_with(plaza: Plaza, group: Size, speaker: Speaker) -> List<Step>? {
+  Survey.of(plaza.with_speaker(group, speaker)).accepted()?.dials
+}
+
+test "the earlier letter wins a tie" {
+  plaza = Plaza {
+    groups: [
+      Group {
+        area: Area.between(at(3, 8), at(5, 10)),
+        speaker: Speaker { square: at(2, 9), heading: :east },
+      },
+      Group {
+        area: Area.between(at(10, 8), at(12, 10)),
+        speaker: Speaker { square: at(13, 9), heading: :west },
+      },
+    ],
+  }
+
+  expect dials_with(plaza, 0, Speaker { square: at(6, 9), heading: :west }) == [9, 9]
+  expect dials_with(plaza, 1, Speaker { square: at(9, 9), heading: :east }) == [9, 9]
+  expect_suggestion(plaza, "Move A to 13, 19 m, facing west.")
+}
+
+test "the square that's farther north wins a tie, and then the one that's farther west" {
+  (limit, tied, change): (Loudness, List<Square>, Str) = each(
+    (
+      52,
+      [at(8, 3), at(9, 3), at(10, 3), at(11, 3), at(7, 5), at(12, 5), at(8, 7), at(11, 7)],
+      "Move A to 17, 7 m, facing south-east.",
+    ),
+    (50, [at(9, 3), at(10, 3)], "Move A to 19, 7 m, facing south."),
+  )
+
+  plaza = facing_a_window(limit, false)
+  best = model_choices(plaza, 0).filter(speaker => dials_with(plaza, 0, speaker) == [8])
+  expect Set.of(best.map(speaker => speaker.square)) == Set.of(tied)
+  expect_suggestion(plaza, change)
+}
+
+test "the first heading clockwise from north wins a tie" {
+  var plaza = facing_a_window(53, true)
+  plaza.groups[0].area.south_east = at(10, 6)
+  heading = each(Heading.south_east, Heading.south, Heading.south_west)
+  expect dials_with(plaza, 0, Speaker { ..plaza.groups[0].speaker, heading }) == [13]
+  expect_suggestion(plaza, "Turn A to face south-east.")
 }
 
 // With a suggestion in hand
