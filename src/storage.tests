@@ -1,3 +1,4 @@
+import file_details
 import system { FakeDisk }
 import tasks
 import ./example
@@ -6,6 +7,15 @@ import ./testing/drawn_plazas { solved_example }
 with Fs, Disk, FileInfo, FileControl = FakeDisk.new()
 
 const file = "plaza.json"
+
+fn try_save(edit storage: Storage, plaza: Plaza) -> Bool {
+  storage.save(plaza) catch _ { return false }
+  true
+}
+
+fn save_in_another_run(take storage: Storage, plaza: Plaza) -> Bool {
+  try_save(edit storage, plaza)
+}
 
 test "a plaza reads back as it was saved" {
   var storage = Storage.open(file)
@@ -50,15 +60,6 @@ test "of two runs that save at the same time, one is refused" {
   expect Storage.open(file).saved == if first_saved { example.plaza() } else { solved_example() }
 }
 
-fn save_in_another_run(take storage: Storage, plaza: Plaza) -> Bool {
-  try_save(edit storage, plaza)
-}
-
-fn try_save(edit storage: Storage, plaza: Plaza) -> Bool {
-  storage.save(plaza) catch _ { return false }
-  true
-}
-
 test "a failing disk leaves the old plaza or the new one, and saving then carries on" {
   var storage = Storage.open(file)
   storage.save(example.plaza())
@@ -68,4 +69,28 @@ test "a failing disk leaves the old plaza or the new one, and saving then carrie
 
   storage.save(example.plaza())
   expect Storage.open(file).saved == example.plaza()
+}
+
+test "a folder that can't be written in is no trouble while there's nothing new to save" {
+  run_as_written()
+  io.make_folders("stick")
+  var storage = Storage.open("stick/plaza.json")
+  storage.save(example.plaza())
+  file_details.chmod("stick", 0o500)
+  expect try_save(edit storage, example.plaza())
+
+  // This never gets to read the file, so it's no reason to doubt what's there.
+  expect not try_save(edit storage, solved_example())
+  expect storage.holds(example.plaza()) and try_save(edit storage, example.plaza())
+
+  Fs.write_file("stick/plaza.json", "half edited")
+  expect not try_save(edit storage, example.plaza()) and not storage.holds(example.plaza())
+}
+
+test "a save that finds someone else's work no longer counts on the earlier plaza" {
+  run_as_written()
+  var storage = Storage.open(file)
+  storage.save(example.plaza())
+  io.save(file, "half edited")
+  expect not try_save(edit storage, solved_example()) and not storage.holds(example.plaza())
 }
