@@ -16,7 +16,7 @@ with Env = FakeEnv { vars: Map(), arguments: ["plaza.json"] },
 
 pub fn put_in_file(plaza: Plaza, path: Path = "plaza.json") { io.save(path, storage.encode(plaza)) }
 
-pub fn in_file(path: Path = "plaza.json") -> Plaza? { Storage.open(path).saved }
+pub fn in_file(path: Path = "plaza.json") -> Plaza? { Storage.open(path).saved() }
 
 pub fn saved_window_count() -> Int? { in_file()?.windows.size }
 

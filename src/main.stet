@@ -191,14 +191,14 @@ fn main() -> u8 {
   options = cli.read<Options>("plaza") catch e { return cli.report(e) }
   file = Storage.open(options.file.path()) catch e { return io.report(1, "plaza: {e}") }
   if options.print {
-    return print_sheet(file.saved else return io.report(1, "plaza: there's no such file"))
+    return print_sheet(file.saved() else return io.report(1, "plaza: there's no such file"))
   }
 
-  if options.example and file.saved is not none {
+  if options.example and file.saved() is not none {
     return io.report(1, "plaza: that file already has a plaza, so leave out --example")
   }
 
-  start = file.saved else if options.example { example.plaza() } else { Plaza {} }
+  start = file.saved() else if options.example { example.plaza() } else { Plaza {} }
   sheet_path: Path = if options.sheet is some(named) { named.path() } else { "arrangement.txt" }
   edit_plaza(State { app: App.new(start), storage: file, sheet_path })
 }

@@ -19,10 +19,10 @@ fn save_in_another_run(take storage: Storage, plaza: Plaza) -> Bool {
 
 test "a plaza reads back as it was saved" {
   var storage = Storage.open(file)
-  expect storage.saved is none
+  expect storage.saved() is none
   storage.save(example.plaza())
   storage.save(solved_example())
-  expect Storage.open(file).saved == solved_example()
+  expect Storage.open(file).saved() == solved_example()
 }
 
 test "a run knows its own plaza again, whatever its names are" (name: plaza.Name) {
@@ -30,7 +30,7 @@ test "a run knows its own plaza again, whatever its names are" (name: plaza.Name
   named.groups[0].name = name
   storage.save(named)
   storage.save(solved_example())
-  expect Storage.open(file).saved == solved_example()
+  expect Storage.open(file).saved() == solved_example()
 }
 
 test "a file that's been edited into something impossible is refused" {
@@ -57,18 +57,18 @@ test "of two runs that save at the same time, one is refused" {
   )
 
   expect first_saved != second_saved
-  expect Storage.open(file).saved == if first_saved { example.plaza() } else { solved_example() }
+  expect Storage.open(file).saved() == if first_saved { example.plaza() } else { solved_example() }
 }
 
 test "a failing disk leaves the old plaza or the new one, and saving then carries on" {
   var storage = Storage.open(file)
   storage.save(example.plaza())
   was_saved = simulate(() => try_save(edit storage, solved_example()))
-  found = Storage.open(file).saved
+  found = Storage.open(file).saved()
   expect found == solved_example() or (not was_saved and found == example.plaza())
 
   storage.save(example.plaza())
-  expect Storage.open(file).saved == example.plaza()
+  expect Storage.open(file).saved() == example.plaza()
 }
 
 test "a folder that can't be written in is no trouble while there's nothing new to save" {
