@@ -2,16 +2,15 @@
 //
 // Edits the plaza in FILE on the terminal, and saves it as it changes.
 import cli
-import file_changes { Snapshot }
 import io
 import screen_io { ScreenIo }
 import tasks
 import terminal
-import unicode
 import extra/term_ui as ui
 import ./app { App }
 import ./example
 import ./plaza { Plaza }
+import ./printing
 import ./searcher { Desk, Searches }
 import ./sheet
 import ./storage { Storage }
@@ -20,8 +19,8 @@ import ./view
 import ./wording
 
 // **Only a sheet is printed.** `sheet.of` has none unless the plan works.
-claim never uses files except [files.read, write_sheet, Storage.save]
-claim never uses io.write_stdout except [print_sheet]
+claim never uses files except [files.read, print_to_file, Storage.save]
+claim never uses io.write_stdout except [print_to_stdout]
 
 // Finds the quietest volumes at which dance groups can share a plaza.
 data Options {
@@ -50,77 +49,15 @@ fn save_or_warn(edit state: State) {
   state.storage.save(state.app.plaza) catch e { state.save_warning = "Not saved: {e}" }
 }
 
-// The file is empty, or its first line is a sheet's title.
-spec fn is_empty_or_sheet(contents: [u8]) -> Bool {
-  contents.is_empty()
-    or contents == "SHARING THE DANCE PLAZA"
-    or contents.starts_with("SHARING THE DANCE PLAZA\n")
-    or contents.starts_with("SHARING THE DANCE PLAZA\r\n")
-}
-
 // Returns what to tell the organizer.
-fn write_sheet(state: State) -> Text {
-  // **Printing replaces nothing but an earlier sheet,** or an empty file.
-  claim never uses files except [files.read, Snapshot.replace_if_unchanged]
-  claim before Snapshot.replace_if_unchanged(seen, _, _, _) {
-    if seen.bytes is some(found) { is_empty_or_sheet(found) }
+fn print_to_file(state: State) -> Text {
+  // It's the plaza on the screen that's printed, and its own file that's kept safe.
+  claim never uses files except [files.read, printing.write_sheet]
+  claim before printing.write_sheet(shown, _, plaza_path) {
+    shown == state.app.survey and identical(plaza_path, state.storage.path)
   }
 
-  claim before Snapshot.replace_if_unchanged(_, _, contents, _) {
-    last sheet.of(shown) returned some(text)
-      and shown == state.app.survey
-      and contents == text.bytes
-  }
-
-  // The sheet isn't written to a path that was found to be, or could become, the plaza's own file.
-  claim before Snapshot.replace_if_unchanged(_, path, _, _) {
-    last io.is_same_file(path, state.storage.path) returned false
-      and last could_become_one_file(path, state.storage.path) returned false
-  }
-
-  survey = state.app.survey
-  text = sheet.of(survey) else return "Not printed: {sheet.why_not(survey)}."
-  if io.is_same_file(state.sheet_path, state.storage.path) {
-    return "Not printed: the sheet would replace the plaza's own file."
-  }
-
-  if could_become_one_file(state.sheet_path, state.storage.path) {
-    return "Not printed: the sheet could take the place of the plaza's missing file."
-  }
-
-  name = state.sheet_path.display()
-  seen = replaceable_file(state.sheet_path)
-    else return "Not printed: {name} holds something other than a sheet."
-  seen.replace_if_unchanged(state.sheet_path, text)
-  "The arrangement is in {name}, ready to print."
-}
-
-// What's at this path, if a sheet may take its place.
-fn replaceable_file(path: Path) -> Snapshot? {
-  // This looks before it reads it all, since a pipe may never end and a film may not fit in memory.
-  if io.stat(path) is some(stat) {
-    if stat.kind is not :file { return none }
-
-    var start = io.reader(path)
-    _ = start.fill(sheet.title.size + "\r\n".size)
-    if not sheet.may_replace(start.buffered()) { return none }
-  }
-
-  seen = file_changes.snapshot(path)
-  if seen.bytes is some(found) and not sheet.may_replace(found) { none } else { seen }
-}
-
-// `io.is_same_file` can't compare two files that are both missing. They may be one if their names
-// match, as a disk that ignores case sees them, or if either is a link that leads nowhere yet.
-fn could_become_one_file(first: Path, second: Path) -> Bool {
-  if io.stat(first) is not none or io.stat(second) is not none { return false }
-
-  io.exists(first) or io.exists(second) or file_name_key(first) == file_name_key(second)
-}
-
-fn file_name_key(path: Path) -> Text {
-  whole = path.display()
-  unicode.name_key(whole.cut_last('/').1 else whole)
+  printing.print(state.app.survey, state.sheet_path, state.storage.path)
 }
 
 fn run_view(edit state: State) -> ui.Ending {
@@ -133,7 +70,7 @@ fn run_view(edit state: State) -> ui.Ending {
     if replace(edit draft.app.wants_sheet, false) {
       // This puts back a file that's missing, or warns that the file isn't what's printed.
       save_or_warn(edit draft)
-      draft.app.notice = write_sheet(draft) catch e { "Not printed: {e}" }
+      draft.app.notice = print_to_file(draft)
     }
   })
 }
@@ -167,7 +104,7 @@ fn edit_plaza(take state: State) -> u8 {
   }
 }
 
-fn print_sheet(plaza: Plaza) -> u8 {
+fn print_to_stdout(plaza: Plaza) -> u8 {
   claim before io.write_stdout(contents) {
     last sheet.of(surveyed) returned some(text)
       and surveyed.plaza == plaza
@@ -191,7 +128,7 @@ fn main() -> u8 {
   options = cli.read<Options>("plaza") catch e { return cli.report(e) }
   file = Storage.open(options.file.path()) catch e { return io.report(1, "plaza: {e}") }
   if options.print {
-    return print_sheet(file.saved() else return io.report(1, "plaza: there's no such file"))
+    return print_to_stdout(file.saved() else return io.report(1, "plaza: there's no such file"))
   }
 
   if options.example and file.saved() is not none {

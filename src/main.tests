@@ -232,7 +232,7 @@ test "of a sheet and another run's plaza that go to one new file at once, one is
   (notice, is_saved) = simulate(
     only: [],
     () => tasks.all(
-      () => write_sheet(state) catch e { "Not printed: {e}" },
+      () => print_to_file(state),
       () => {
         var run = copy other
         run.save(example.plaza()) catch _ { return false }

@@ -55,12 +55,6 @@ pub fn of(survey: Survey) -> Text? {
   sections.join("\n")
 }
 
-// A new sheet may take the place of an empty file, or of one whose first line is the title.
-pub fn may_replace(contents: [u8]) -> Bool {
-  rest = contents.strip_prefix(title) else return contents.is_empty()
-  rest.is_empty() or rest.starts_with("\n") or rest.starts_with("\r\n")
-}
-
 fn group_label(index: Size, group: Group) -> Text { "{letter(index)} {group.name}" }
 fn window_label(index: Size, window: Window) -> Text { "#{index + 1} {window.name}" }
 
