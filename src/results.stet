@@ -2,7 +2,6 @@
 import extra/term_ui as ui
 import extra/tui { Style }
 import ./map
-import ./plaza { letter }
 import ./rules { are_too_close, has_no_plan }
 import ./sound { in_decibels }
 import ./survey { Survey }
@@ -58,7 +57,7 @@ fn groups_table(survey: Survey) {
       ("-", "-")
     }
 
-    table_row("{letter(index)} {group.name}", [dial, lead, "{group.margin}"], Style {
+    table_row(wording.group_label(index, group), [dial, lead, "{group.margin}"], Style {
       color: map.color_of(index),
     })
   }
@@ -75,7 +74,7 @@ fn windows_table(survey: Survey) {
     }
 
     style = if survey.is_disturbed(index) { Style { color: :red, bold: true } } else { Style {} }
-    table_row("#{index + 1} {window.name}", [level, "{window.limit}"], style)
+    table_row(wording.window_label(index, window), [level, "{window.limit}"], style)
   }
 }
 

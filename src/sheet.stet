@@ -2,11 +2,11 @@
 import unicode
 import ./grid { Side, Square, meters_per_square }
 import ./map
-import ./plaza { Group, Name, Plaza, Window, letter }
+import ./plaza { Name, Plaza }
 import ./rules { are_too_close, has_no_plan, is_quietest_plan }
 import ./sound { in_decibels, top_step }
 import ./survey { Setting, Survey }
-import ./wording
+import ./wording { group_label, window_label }
 
 pub const title = "SHARING THE DANCE PLAZA"
 
@@ -54,9 +54,6 @@ pub fn of(survey: Survey) -> Text? {
   if not plaza.windows.is_empty() { sections.push(windows_table(plaza, setting)) }
   sections.join("\n")
 }
-
-fn group_label(index: Size, group: Group) -> Text { "{letter(index)} {group.name}" }
-fn window_label(index: Size, window: Window) -> Text { "#{index + 1} {window.name}" }
 
 fn speakers_table(plaza: Plaza, setting: Setting) -> Text {
   // Each group has a row, with its own dial.

@@ -1,6 +1,6 @@
 import ./example { at }
 import ./grid { Area, Extent, Side }
-import ./plaza { Speaker }
+import ./plaza { Group, Speaker, Window }
 import ./testing/drawn_plazas { solved_example }
 import ./testing/sheet_reader {
   labeled_rows, legend_line, lists_under, printed_strips, sheet_for, strips_and_bare_rows,

@@ -1,13 +1,17 @@
-// The sentences that explain a survey.
+// The sentences that explain a survey, and what things are called.
 import unicode
 import ./clashes { max_shortfall }
 import ./grid { Point }
-import ./plaza { Item, Plaza, letter }
+import ./plaza { Group, Item, Plaza, Window, letter }
 import ./sound { in_decibels, top_step }
 import ./spacing { Intrusion }
 import ./survey { Clash, Survey }
 
 pub fn place(point: Point) -> Text { "{point.east}, {point.south}" }
+
+// As in "A Fan dance" and "#1 Block 1", for the tables and the sheet's map.
+pub fn group_label(index: Size, group: Group) -> Text { "{letter(index)} {group.name}" }
+pub fn window_label(index: Size, window: Window) -> Text { "#{index + 1} {window.name}" }
 
 pub fn group_title(plaza: Plaza, group: Size) -> Text {
   named(letter(group), plaza.groups[group].name)
