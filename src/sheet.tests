@@ -1,6 +1,8 @@
+import unicode
 import ./example { at }
-import ./grid { Area, Extent, Side }
-import ./plaza { Group, Speaker, Window }
+import ./grid { Area, Extent, Side, Square }
+import ./map
+import ./plaza { Group, Name, Plaza, Speaker, Window }
 import ./testing/drawn_plazas { solved_example }
 import ./testing/sheet_reader {
   labeled_rows, legend_line, lists_under, printed_strips, sheet_for, strips_and_bare_rows,
