@@ -16,6 +16,9 @@ pub data Exposure { levels: [Int], rest: NoiseBudget, weight: F64 }
 // is its `lack` plus its `harm`.
 pub data Audience { margin: Int, dancers: List<Exposure>, others: List<Exposure> }
 
+// A pick whose lack has been worked out.
+data Candidate { pick: Pick, lack: F64 }
+
 // How far the noise is over what's tolerated, as a share of that.
 pub fn NoiseBudget.excess(self) -> F64 {
   if @noise <= @tolerated { 0.0 } else { F64(@noise - @tolerated) / F64(@tolerated + 1) }
@@ -44,22 +47,26 @@ fn Audience.harm(self, pick: Pick, most: F64) -> F64 {
   total
 }
 
+// The cheapest pick. A tie goes to the current one, then to the earlier choice, and then to the
+// higher step.
 pub fn Audience.best_pick(self, current: Pick, choice_count: Size) -> Pick {
   needed = @dancers.map(exposure => level_of(exposure.rest.noise) + @margin)
-  var best = current
-  var least = @lack(best) + @harm(best, F64.infinity())
-  harm_if_silent = @harm(Pick { ..best, step: 0 }, F64.infinity())
+  harm_if_silent = @harm(Pick { ..current, step: 0 }, F64.infinity())
+  var best = current, best_cost = @lack(current) + @harm(current, F64.infinity())
   for choice in 0..choice_count {
-    highest = highest_useful_step(@dancers, needed, choice)
-    if not @can_beat(least, Pick { choice, step: highest }, harm_if_silent) { continue }
+    // Working out the harm of every step would be most of the search's time, and few choices have
+    // a step that wins. So the others are passed over.
+    loudest = Pick { choice, step: highest_useful_step(@dancers, needed, choice) }
+    if not @can_beat(best_cost, loudest, harm_if_silent) { continue }
 
-    for step in reverse 1..highest + 1 {
+    // That only found that some step is better. Finding the best takes trying each.
+    for step in reverse 1..loudest.step + 1 {
       pick = Pick { choice, step }
-      own_cost = @lack(pick)
-      if own_cost >= least { break }
+      lack = @lack(pick)
+      if lack >= best_cost { break }  // A lower step would lack at least as much.
 
-      cost = own_cost + @harm(pick, least - own_cost)
-      if cost < least { (best, least) = (pick, cost) }
+      cost = lack + @harm(pick, best_cost - lack)
+      if cost < best_cost { (best, best_cost) = (pick, cost) }
     }
   }
 
@@ -73,26 +80,40 @@ fn highest_useful_step(dancers: [Exposure], needed: [Int], choice: Size) -> Step
   top_step - max(spare, 0) / tenths_per_step
 }
 
-// Whether this pick, or a lower step of the same choice, costs less than `least`. Few do, and
-// working out the harm of each step is most of the search's time. But turning up never adds to the
-// lack or takes from the harm, so one step's harm rules out all the next ones whose lack is too
-// much with it.
-fn Audience.can_beat(self, least: F64, loudest: Pick, harm_if_silent: F64) -> Bool {
-  least_lack = @lack(loudest)
-  var least_harm = harm_if_silent, low = 1
-  while least_lack + least_harm < least {
-    // This finds the lowest step that isn't ruled out.
-    var high = loudest.step, own_cost = least_lack
-    while low < high {
-      middle = (low + high) / 2
-      cost = @lack(Pick { ..loudest, step: middle })
-      if cost + least_harm < least { (high, own_cost) = (middle, cost) } else { low = middle + 1 }
-    }
-
-    least_harm = @harm(Pick { ..loudest, step: high }, least - least_lack)
-    if own_cost + least_harm < least { return true }
-    low = high + 1
+// Whether this pick, or a lower step of the same choice, costs less than `target`.
+//
+// Turning up never adds to the lack or takes from the harm. So no step lacks less than the loudest,
+// and none does less harm than a lower one. This works upward, and the harm of each step that it
+// tries rules out all the next ones that lack too much to make up for it.
+fn Audience.can_beat(self, target: F64, loudest: Pick, harm_if_silent: F64) -> Bool {
+  top = @candidate(loudest)
+  var next_step = 1, harm_so_far = harm_if_silent
+  while top.lack + harm_so_far < target {
+    tried = @lowest_with_a_chance(next_step, top, harm_so_far, target)
+    harm_so_far = @harm(tried.pick, target - top.lack)
+    if tried.lack + harm_so_far < target { return true }
+    next_step = tried.pick.step + 1
   }
 
   false
 }
+
+// A binary search for the lowest step, from `first_step` up to the top one, that would cost less
+// than `target` if it did only this much harm. The top one has to be such a step.
+fn Audience.lowest_with_a_chance(
+  self,
+  first_step: Int,
+  top: Candidate,
+  harm: F64,
+  target: F64,
+) -> Candidate {
+  var low = first_step, high = top
+  while low < high.pick.step {
+    middle = @candidate(Pick { ..top.pick, step: (low + high.pick.step) / 2 })
+    if middle.lack + harm < target { high = middle } else { low = middle.pick.step + 1 }
+  }
+
+  high
+}
+
+fn Audience.candidate(self, pick: Pick) -> Candidate { Candidate { pick, lack: @lack(pick) } }

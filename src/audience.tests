@@ -28,10 +28,10 @@ test "a choice is passed over just when trying all its steps would find none tha
   harm_if_silent = audience.harm(picks[0], F64.infinity())
 
   // Each step's cost is to be beaten in turn, and so is the next float above it.
-  for least in costs.flat_map(cost => [cost, F64.from_bits(cost.bits() + 1)]) {
+  for target in costs.flat_map(cost => [cost, F64.from_bits(cost.bits() + 1)]) {
     for loudest in picks[1..] {
-      expect audience.can_beat(least, loudest, harm_if_silent)
-        == costs[1..=loudest.step].any(cost => cost < least)
+      expect audience.can_beat(target, loudest, harm_if_silent)
+        == costs[1..=loudest.step].any(cost => cost < target)
     }
   }
 }
