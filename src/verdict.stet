@@ -84,6 +84,27 @@ proof fn louder_still_disturbs(window: Neighbor, dials: [Step], other: [Step]) {
   }
 }
 
+// If the quietest dials at which everyone hears disturb a window, so do all the others.
+proof fn no_other_dials_help(puzzle: Puzzle, dials: [Step]) {
+  require dials.size == puzzle.groups.size and every other: List<Step> {
+    if everyone_hears(puzzle, other) { is_no_louder(dials, other) }
+  }
+
+  claim every window in puzzle.windows {
+    if is_disturbed(window, dials) { is_always_disturbed(puzzle, window) }
+  }
+
+  prove every window in puzzle.windows {
+    every other: List<Step> {
+      if is_disturbed(window, dials) and everyone_hears(puzzle, other) {
+        is_disturbed(window, other)
+      }
+    }
+  } by {
+    louder_still_disturbs(window, dials, other)
+  }
+}
+
 pub fn decide(puzzle: Puzzle) -> Verdict {
   claim terminates
 
@@ -149,20 +170,7 @@ pub fn decide(puzzle: Puzzle) -> Verdict {
   }
 
   dials = puzzle.quietest(everyone) else return :drowned_out(clashes.find(puzzle, everyone))
-  prove every other: List<Step> {
-    if everyone_hears(puzzle, other) {
-      every window in puzzle.windows {
-        if is_disturbed(window, dials) { is_disturbed(window, other) }
-      }
-    }
-  } by {
-    prove every window in puzzle.windows {
-      if is_disturbed(window, dials) { is_disturbed(window, other) }
-    } by {
-      louder_still_disturbs(window, dials, other)
-    }
-  }
-
+  proof no_other_dials_help(puzzle, dials)
   windows = disturbed_windows(puzzle.windows, dials)
   if windows.is_empty() { :accepted(dials) } else { :too_loud(dials, windows) }
 }
@@ -176,20 +184,7 @@ pub fn working_dials(puzzle: Puzzle) -> List<Step>? {
   }
 
   dials = try puzzle.quietest(puzzle.everyone())
-  prove every other: List<Step> {
-    if everyone_hears(puzzle, other) {
-      every window in puzzle.windows {
-        if is_disturbed(window, dials) { is_disturbed(window, other) }
-      }
-    }
-  } by {
-    prove every window in puzzle.windows {
-      if is_disturbed(window, dials) { is_disturbed(window, other) }
-    } by {
-      louder_still_disturbs(window, dials, other)
-    }
-  }
-
+  proof no_other_dials_help(puzzle, dials)
   if disturbed_windows(puzzle.windows, dials).is_empty() { dials } else { none }
 }
 
