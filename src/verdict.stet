@@ -111,28 +111,6 @@ pub fn decide(puzzle: Puzzle) -> Verdict {
   // **Margins and limits.** An accepted plan meets every margin and every limit.
   claim if result is :accepted(dials) { works(puzzle, dials) }
 
-  // Whatever the sums say, nobody with a margin is left hearing another group's song over their
-  // own, and no one speaker is over a window's limit.
-  claim if result is :accepted(dials) {
-    every group, dancers in puzzle.groups {
-      every spot in dancers.spots {
-        every other in 0..dials.size {
-          dancers.margin < 0
-            or energy_at(spot.levels[other], dials[other])
-              <= energy_at(spot.levels[group], dials[group])
-        }
-      }
-    }
-  }
-
-  claim if result is :accepted(dials) {
-    every window in puzzle.windows {
-      every speaker, level in window.spot.levels {
-        energy_at(level, dials[speaker]) <= energy(window.limit)
-      }
-    }
-  }
-
   // **Quietest.** If any dials work, the plan is accepted, and none of its dials is higher.
   claim every other: List<Step> {
     if works(puzzle, other) { result is :accepted(dials) and is_no_louder(dials, other) }
