@@ -147,7 +147,7 @@ pub fn App.resize(edit self, group: Size) {
 pub fn App.add_group(edit self) {
   var draft = copy @plaza
   draft.groups.push(Group {
-    area: Area.between(@cursor, @cursor),
+    area: Area.just(@cursor),
     speaker: Speaker { square: @cursor, heading: :south_east },
   })
 

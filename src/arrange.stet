@@ -1,5 +1,5 @@
 // Suggests places and headings for the speakers, so that the plan works.
-import ./grid { Area, Heading, Square }
+import ./grid { Heading, Square }
 import ./joint
 import ./plaza { Group, Plaza, Speaker }
 import ./rules {
@@ -126,8 +126,7 @@ fn places(plaza: Plaza, group: Size) -> List<Square> {
   for row in 0..plaza.extent.rows {
     for column in 0..plaza.extent.columns {
       square = Square { column, row }
-      proof spacing.touching_by_squares(Area.between(square, square), area)
-      is_beside = Area.between(square, square).touches(area) and not area.has(square)
+      is_beside = spacing.is_near(square, area) and not area.has(square)
       if is_beside and square != speaker.square { found.push(square) }
     }
   }
@@ -222,9 +221,7 @@ fn several_changes(drawn: Plaza, attempts: Size) -> Plaza? {
 // A speaker here would be on no window, and clear of the other groups' areas.
 fn has_room(plaza: Plaza, group: Size, square: Square) -> Bool {
   for other in 0..plaza.groups.size {
-    if other != group and Area.between(square, square).touches(plaza.groups[other].area) {
-      return false
-    }
+    if spacing.would_intrude(plaza, group, square, other) { return false }
   }
 
   not plaza.windows.any(window => window.square == square)

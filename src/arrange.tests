@@ -1,4 +1,5 @@
 import ./example { at }
+import ./grid { Area }
 import ./plaza { Window }
 import ./survey { Survey }
 import ./testing/drawn_plazas {

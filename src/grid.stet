@@ -89,6 +89,8 @@ pub fn Area.between(one: Square, other: Square) -> Area {
   }
 }
 
+pub fn Area.just(square: Square) -> Area { Area { north_west: square, south_east: square } }
+
 pub fn Area.has(self, square: Square) -> Bool {
   @north_west.column <= square.column <= @south_east.column
     and @north_west.row <= square.row <= @south_east.row

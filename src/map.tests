@@ -63,7 +63,7 @@ test "the sound view goes down to 0 dB, and shows -- below that" {
     street_noise: 30,
     groups: [
       Group {
-        area: Area.between(at(0, 1), at(0, 1)),
+        area: Area.just(at(0, 1)),
         speaker: Speaker { square: at(1, 1), heading: :west, power: 70 },
         margin: 1,
       },
@@ -81,7 +81,7 @@ test "the sound view shows ++ for a level of three figures" {
     street_noise: 80,
     groups: [
       Group {
-        area: Area.between(at(3, 1), at(3, 1)),
+        area: Area.just(at(3, 1)),
         speaker: Speaker { square: at(1, 1), heading: :east, power: 110 },
         margin: 14,
       },

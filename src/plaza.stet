@@ -83,7 +83,7 @@ pub fn Plaza.footprint(self, item: Item) -> Area {
     :window(index) => @windows[index].square
   }
 
-  Area.between(square, square)
+  Area.just(square)
 }
 
 // A speaker may stand in an area, and then it's the speaker that's found.

@@ -76,14 +76,28 @@ fn intrudes(plaza: Plaza, candidate: Intrusion) -> Bool {
   claim result == is_real(plaza, candidate)
 
   (group, neighbor) = (candidate.group, candidate.neighbor)
-  ground = plaza.groups[neighbor].area
-
-  // A speaker is compared as an area of one square.
-  proof touching_by_squares(plaza.footprint(:speaker(group)), ground)
+  (one, other) = (plaza.groups[group], plaza.groups[neighbor])
+  proof touching_by_squares(one.area, other.area)
   match candidate.intruder {
-    :area => group < neighbor and plaza.groups[group].area.touches(ground)
-    :speaker => group != neighbor and plaza.footprint(:speaker(group)).touches(ground)
+    :area => group < neighbor and one.area.touches(other.area)
+    :speaker => would_intrude(plaza, group, one.speaker.square, neighbor)
   }
+}
+
+// Whether this group's speaker, if it stood on this square, would be too close to the neighbor's
+// area.
+pub fn would_intrude(plaza: Plaza, group: Size, square: Square, neighbor: Size) -> Bool {
+  require neighbor < plaza.groups.size
+
+  group != neighbor and is_near(square, plaza.groups[neighbor].area)
+}
+
+// The square is in the area, or touches it at a side or a corner.
+pub fn is_near(square: Square, area: Area) -> Bool {
+  claim result == is_on_or_beside(area, square)
+
+  proof touching_by_squares(Area.just(square), area)
+  Area.just(square).touches(area)
 }
 
 // The square of the area that's nearest to this one.
@@ -95,7 +109,7 @@ spec fn nearest(area: Area, square: Square) -> Square {
 }
 
 // Comparing corners comes to the same as trying every pair of squares.
-pub proof fn touching_by_squares(one: Area, other: Area) {
+proof fn touching_by_squares(one: Area, other: Area) {
   claim one.touches(other) == areas_touch(one, other)
 
   // If any two squares touch, these do.

@@ -34,12 +34,12 @@ test "areas that touch are too close, even at a corner" {
   survey = checked_survey(Plaza {
     groups: [
       Group {
-        area: Area.between(at(3, 3), at(3, 3)),
+        area: Area.just(at(3, 3)),
         speaker: Speaker { square: at(2, 2), heading: :south_east },
         margin: 1,
       },
       Group {
-        area: Area.between(second, second),
+        area: Area.just(second),
         speaker: Speaker { square: at(5, 5), heading: :north_west },
         margin: 1,
       },
@@ -70,7 +70,7 @@ test "opposite corners of the largest map can be measured, at any power" {
   survey = checked_survey(Plaza {
     extent: Extent { columns: 100, rows: 100 },
     street_noise: each(30, 80),
-    groups: [Group { area: Area.between(at(99, 99), at(99, 99)), speaker, margin: 20 }],
+    groups: [Group { area: Area.just(at(99, 99)), speaker, margin: 20 }],
   })
 
   expect survey.finding is :clashes([clash]) and clash.groups == [0]

@@ -53,10 +53,7 @@ fn plaza_of_size(columns: Side, rows: Side) -> Plaza {
   Plaza {
     extent: Extent { columns, rows },
     groups: [
-      Group {
-        area: Area.between(corner, corner),
-        speaker: Speaker { square: corner, heading: :west },
-      },
+      Group { area: Area.just(corner), speaker: Speaker { square: corner, heading: :west } },
     ],
     windows: List.filled_by(if rows == 1 { 0 } else { columns }, column => Window {
       square: at(column, rows - 1),

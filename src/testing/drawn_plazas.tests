@@ -67,12 +67,12 @@ pub fn speaker_among_dancers() -> Plaza {
   Plaza {
     groups: [
       Group {
-        area: Area.between(at(8, 8), at(8, 8)),
+        area: Area.just(at(8, 8)),
         speaker: Speaker { square: at(9, 8), heading: :west },
         margin: 1,
       },
       Group {
-        area: Area.between(at(14, 8), at(14, 8)),
+        area: Area.just(at(14, 8)),
         speaker: Speaker { square: at(8, 8), heading: :east },
         margin: 1,
       },
@@ -92,7 +92,7 @@ pub fn speaker_in_row(row: grid.Coordinate) -> Plaza {
         margin: 1,
       },
       Group {
-        area: Area.between(at(5, 15), at(5, 15)),
+        area: Area.just(at(5, 15)),
         speaker: Speaker { square: at(7, row), heading: :south, power: 99 },
         margin: 1,
       },

@@ -41,7 +41,7 @@ pub fn crowded_plaza(seed: u64) -> Plaza {
   var plaza = Plaza { extent: Extent { columns: 20, rows: 12 }, street_noise }
   for _ in 0..2 + rng.below(4) {
     var corner = at(1 + rng.below(17), 1 + rng.below(9))
-    earlier = plaza.groups.last()?.area else Area.between(corner, corner)
+    earlier = plaza.groups.last()?.area else Area.just(corner)
     if rng.below(4) == 0 {
       corner = at(earlier.south_east.column + 1, earlier.north_west.row)
     }
@@ -87,7 +87,7 @@ pub fn plaza_with_close_speakers(seed: u64) -> Plaza {
       area: if group == 0 {
         Area.between(at(10, 10), at(9 + columns, 9 + rows))
       } else {
-        Area.between(ahead, ahead)
+        Area.just(ahead)
       },
       speaker: Speaker { square, heading, power: 90 + rng.below(21) },
       margin: 1,
