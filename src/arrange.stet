@@ -169,6 +169,7 @@ fn best_remedy(plaza: Plaza) -> Remedy? {
 
   var best: Remedy? = none
   for group in 0..plaza.groups.size {
+    // No change to an earlier group's speaker is better than the best so far.
     invariant every earlier in 0..group {
       every speaker: Speaker { covers(best, plaza, earlier, speaker) }
     }
