@@ -10,7 +10,7 @@ import ./testing/random_plazas { crowded_plaza, roomy_plaza }
 
 fn suggestion(drawn: Plaza) -> Plaza? { Answer.of(drawn).suggested }
 
-fn dials_of(plaza: Plaza) -> List<Step>? {
+pub fn dials_of(plaza: Plaza) -> List<Step>? {
   if plaza.fault() is not none { return none }
   Survey.of(plaza).accepted()?.dials
 }

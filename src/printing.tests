@@ -158,10 +158,9 @@ test "p leaves the last sheet alone until the speaker is moved away, and the mov
   put_in_file(speaker_in_row(9))
   last_sheet = sheet_for(solved_example())
   io.save("arrangement.txt", last_sheet)
-  Stdin.after(500ms, "p")
-  type_in_turn([as_typed("\t\t\t\t ↓↓"), " p", "uq"])
+  type_in_turn(["p", as_typed("\t\t\t\t ↓↓"), " p", "uq"])
   code = main_while(() => {
-    expect screen_text().contains("✗ Groups are too close")
+    expect next_screen().contains("✗ Groups are too close")
     expect screen_text().contains("Not printed: groups are too close.")
     expect io.read_text("arrangement.txt") == last_sheet
 
@@ -195,13 +194,11 @@ test "p leaves another plaza or a letter alone, and says which file it was" {
   if name == "other.json" { Env.arguments = ["plaza.json", "--sheet", name] }
   contents: Text = each(storage.encode(example.plaza()), "Dear neighbors,\n")
   Fs.write_file(name, contents)
-  Stdin.after(500ms, "p")
-  Stdin.after(2s, "q")
+  type_in_turn(["p", "q"])
   code = main_while(() => {
+    status = status_on(next_screen())
+    expect status.starts_with("Not printed") and status.contains(name)
     expect Fs.files[name] == contents
-    expect screen_text()
-      .lines()
-      .any(line => line.starts_with("Not printed") and line.contains(name))
   })
 
   expect code == 0
@@ -222,10 +219,9 @@ test "p leaves alone a file that it can't read, a folder and a device" {
   )
 
   Env.arguments = ["plaza.json", "--sheet", name]
-  Stdin.after(500ms, "p")
-  Stdin.after(2s, "q")
+  type_in_turn(["p", "q"])
   code = main_while(() => {
-    status = status_on(screen_text())
+    status = status_on(next_screen())
     expect status.starts_with("Not printed") and status.contains(name) and status.contains(why)
   })
 
@@ -257,14 +253,13 @@ test "whatever a file holds, p replaces it just when it's empty or has a sheet's
   if is_link { file_details.make_symlink("real.txt", "link.txt") }
   name = if is_link { "link.txt" } else { "real.txt" }
   Env.arguments = ["plaza.json", "--sheet", name]
-  Stdin.after(500ms, "p")
-  Stdin.after(2s, "q")
+  type_in_turn(["p", "q"])
   code = main_while(() => if parts is [] | [:title] | [:title, :line_end | :cr_lf, ..] {
+    expect next_screen().contains("The arrangement is in {name}")
     expect io.read_text("real.txt") == sheet_for(solved_example())
-    expect screen_text().contains("The arrangement is in {name}")
   } else {
+    expect next_screen().contains("Not printed: {name} holds something other than a sheet.")
     expect Fs.files["real.txt"] == contents
-    expect screen_text().contains("Not printed: {name} holds something other than a sheet.")
   })
 
   expect code == 0

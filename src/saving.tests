@@ -38,10 +38,9 @@ test "the speakers in an older file are free, and one that's fixed is still so i
   Stdin.after(2s, "fq")
   expect main.main() == 0 and not Stdout.out.contains("free speaker")
 
-  Stdin.after(0s, "\t\t")
-  Stdin.after(2s, "q")
+  type_in_turn(["\t\t", "q"])
   expect main_while(() => {
-    expect screen_text().contains("Speaker A, facing east, power 100 dB, fixed ")
+    expect next_screen().contains("Speaker A, facing east, power 100 dB, fixed ")
   }) == 0
 }
 

@@ -1,13 +1,11 @@
 // What the a key does. The search itself is tested in arrange.tests.
 import io
 import ./app { App }
-import ./arrange { Answer }
+import ./arrange { Answer, dials_of }
 import ./example { at }
 import ./grid { Area, Heading, Square }
-import ./main { in_file, main_while, next_screen, put_in_file, screen_text, type_in_turn }
+import ./main { in_file, main_while, next_screen, put_in_file, type_in_turn }
 import ./plaza { Group, Loudness, Plaza, Speaker }
-import ./sound { Step }
-import ./survey { Survey }
 import ./testing/drawn_plazas {
   facing_a_window, one_turn_short, solved_example, speaker_in_row, with_many_windows,
 }
@@ -82,10 +80,6 @@ fn expect_suggestion(plaza: Plaza, change: Str) {
   expect panel_text(screen_after(plaza, "a")).starts_with("✓ This plan works {change} Group Dial")
 }
 
-fn dials_with(plaza: Plaza, group: Size, speaker: Speaker) -> List<Step>? {
-  Survey.of(plaza.with_speaker(group, speaker)).accepted()?.dials
-}
-
 test "the earlier letter wins a tie" {
   plaza = Plaza {
     groups: [
@@ -100,8 +94,8 @@ test "the earlier letter wins a tie" {
     ],
   }
 
-  expect dials_with(plaza, 0, Speaker { square: at(6, 9), heading: :west }) == [9, 9]
-  expect dials_with(plaza, 1, Speaker { square: at(9, 9), heading: :east }) == [9, 9]
+  expect dials_of(plaza.with_speaker(0, Speaker { square: at(6, 9), heading: :west })) == [9, 9]
+  expect dials_of(plaza.with_speaker(1, Speaker { square: at(9, 9), heading: :east })) == [9, 9]
   expect_suggestion(plaza, "Move A to 13, 19 m, facing west.")
 }
 
@@ -116,7 +110,7 @@ test "the square that's farther north wins a tie, and then the one that's farthe
   )
 
   plaza = facing_a_window(limit, false)
-  best = model_choices(plaza, 0).filter(speaker => dials_with(plaza, 0, speaker) == [8])
+  best = model_choices(plaza, 0).filter(speaker => dials_of(plaza.with_speaker(0, speaker)) == [8])
   expect Set.of(best.map(speaker => speaker.square)) == Set.of(tied)
   expect_suggestion(plaza, change)
 }
@@ -125,7 +119,7 @@ test "the first heading clockwise from north wins a tie" {
   var plaza = facing_a_window(53, true)
   plaza.groups[0].area.south_east = at(10, 6)
   heading = each(Heading.south_east, Heading.south, Heading.south_west)
-  expect dials_with(plaza, 0, Speaker { ..plaza.groups[0].speaker, heading }) == [13]
+  expect dials_of(plaza.with_speaker(0, Speaker { ..plaza.groups[0].speaker, heading })) == [13]
   expect_suggestion(plaza, "Turn A to face south-east.")
 }
 
@@ -195,10 +189,9 @@ test "Ctrl-C drops a search or a suggestion" {
 test "a search that's stopped and begun again is answered for the drawing as it is then" {
   run_as_written()
   put_in_file(one_turn_short())
-  Stdin.after(500ms, each("-a", "-a\x1ba", "a\x1b-a"))
-  Stdin.after(2s, " q")
+  type_in_turn([each("-a", "-a\x1ba", "a\x1b-a"), " q"])
   expect main_while(() => {
-    expect screen_text().contains("Turn B (Tango) to face east.")
+    expect next_screen().contains("Turn B (Tango) to face east.")
   }) == 0
 
   expect in_file() == Plaza { ..solved_example(), street_noise: 49 }
