@@ -17,8 +17,7 @@ None.
    a different plaza, and printing replaces nothing but an earlier sheet or an empty file.
 8. The sheet's map shows every square exactly once, and none of its lines is wider than 80 columns.
 9. Every name has exactly one label, with the letter or number that the tables give it. It's beside
-   the row of its speaker or window, or under that strip. Nothing else is beside the map, not even
-   spaces.
+   the row of its speaker or window, or under that strip. Nothing else follows a row, not even spaces.
 10. Every suggestion is an accepted plan. It moves no fixed speaker, moves a free one only to a square
     outside its own area that touches it, and changes nothing but speakers' places and headings.
 11. If changing one speaker as allowed would make the plan work, I'm never told that no arrangement
@@ -38,20 +37,20 @@ None.
   area down settles the speaker where it's shown.
 - What's in hand is in the verdict at once, but isn't saved until it's put down. Until then `p` and
   `q` are refused, and Ctrl-C drops that one move.
-- Speakers are free until they're fixed, as are those in files that don't say. Fixing binds only
-  suggestions, and is a change that's saved and undone. A fixed speaker's status line ends with
+- Speakers are free until they're fixed, as are those in files that don't say. Fixing is a change
+  that's saved and undone, and doesn't stop a move by hand. A fixed speaker's status line ends with
   ", fixed". On its area, only the hint for `f` shows it.
 
 ### The verdict
 - A song that's exactly on its margin, or a window that's exactly on its limit, passes. Leads are
   shown rounded down and window levels rounded up, so a figure never looks better than its verdict.
-- While groups clash or are too close, there are no dials, so no window is judged and there's no sound
-  view. While they're too close, no clashes are listed either.
+- While groups drown each other out (a *clash*) or are too close, there are no dials, window levels or
+  sound view. While they're too close, no clashes are listed either.
 - Each pair of areas that touch is listed once, in letter order, and then each speaker that's too
   close, by its letter and then the area's. An area that's carried over another counts as touching it.
   Both groups of each pair get the `!`.
 - The clashes that are listed have no group in common. "2.3 dB short" is how much lower the margins of
-  all a clash's groups would have to be, with the plaza to themselves. It's given up to 30 dB.
+  all a clash's groups would have to be. It's given to a tenth, up to 30 dB.
 - A window's conflict names the fewest groups whose music is over its limit by itself.
 - A speaker hides the `*` or the `!` on its square, so an area of one square may show none. The sheet
   still gives the worst spot's place.
@@ -70,7 +69,6 @@ None.
   other keys do nothing.
 
 ### The sheet
-- A plaza with no groups isn't printed.
 - `p` never writes to the plaza's own file, a pipe or a device, such as a printer. If both files are
   missing and the plaza can't be saved, `p` is refused when they have the same name or either is a
   link.

@@ -6,35 +6,49 @@ lowest step on each dial at which every group can follow its own song. If no set
 the groups or the windows that are in conflict. Move and turn the speakers until one does, or let the
 program suggest where they should stand, and print the arrangement.
 
-    ╭ Plaza, 44 × 38 m ──────────────────────────╮╭ Quietest setting ──────────────╮
-    │· · · · #1· · · · · · · · · · · #2· · · · · ││✓ This plan works               │
-    │· · · · · · · · · · · · · · · · · · · · · · ││                                │
-    │· · · · · · · · · · · · · · · · · · · · · · ││Group            Dial Lead Need │
-    │· · · · · · · · · · · · · · · · · · · · · · ││A Fan dance        10  6.8    6 │
-    │· · · a a a a · · · · · · · b b b b · · · · ││B Tango            10  6.8    6 │
-    │· · · a a a a A←· · · · · B→b b b b · · · · ││C Drum yangge      10  6.7    6 │
-    │· · · a a a a · · · · · · · b b b b · · · · ││                                │
-    │· · · a*a a a · · · · · · · b b b b*· · · · ││Window                Gets  Max │
-    │· · · · · · · · · · · · · · · · · · · · · · ││#1 Block 1            56.2   60 │
+## From building to a printed sheet
+In a terminal of 80 × 24 or more, build the program and start a new file with a sample plaza.
 
-`A←` is a speaker, `a` its group's area, `*` the group's worst spot and `#1` a window.
-
-## Running it
     stet build
-    tmp/main plaza.json --example    # start a new file with a sample plaza
-    tmp/main plaza.json              # carry on with it, or start an empty one
-    tmp/main plaza.json --print      # the arrangement on standard output, or the conflicts
+    tmp/main plaza.json --example
 
-Changes are saved in the file as you make them. The `p` key writes the arrangement to
-arrangement.txt, or to the file that `--sheet` names. It replaces only an empty file or an earlier
-sheet, whose first line is "SHARING THE DANCE PLAZA", and otherwise says "Not printed" and why. A map
-that's over 76 m wide is printed in strips, to fit in 80 columns. The screen is meant for 80 × 24 or
-more.
+The top of the screen looks like this. `A→` is a speaker, `a` is its group's area and `#1` is a
+window. A `!` marks the groups that are in conflict.
 
-No setting works in the sample, since its speakers all point at the middle. Put them back to back:
-press Tab twice to reach speaker A, Space to pick it up, → five times, `r` four times and Space. Do
-the same for B with ← five times, and for C with ↑ four times. Or press `a` for a suggestion, and
-Space to keep it. Then press `p`.
+    ╭ Plaza, 44 × 38 m ──────────────────────────╮╭ Quietest setting ──────────────╮
+    │· · · · #1· · · · · · · · · · · #2· · · · · ││✗ No setting works              │
+    │· · · · · · · · · · · · · · · · · · · · · · ││B (Tango) and C (Drum yangge)   │
+    │· · · · · · · · · · · · · · · · · · · · · · ││drown each other out: 1.2 dB    │
+    │· · · · · · · · · · · · · · · · · · · · · · ││short.                          │
+    │· · · a a a a · · · · · · · b!b!b!b!· · · · ││                                │
+    │· · A→a a a a · · · · · · · b!b!b!b!B←· · · ││Group            Dial Lead Need │
+
+1. Press `a` for a suggestion. The panel says "✓ This plan works", and lists three speakers to move.
+2. Press Space to keep it.
+3. Press `p`. The status line says "The arrangement is in arrangement.txt, ready to print."
+4. Press `q` to quit.
+
+Now `cat arrangement.txt` shows the sheet, which begins like this. It goes on with the rest of the
+map, each group's worst spot and each window's level.
+
+    SHARING THE DANCE PLAZA
+
+    Set each dial to this step, out of 20. Places are in meters east and south
+    of the map's north-west corner.
+
+    Speaker        Dial  Place   Facing       Power
+    A Fan dance      10  13, 17  north-west  100 dB
+    B Tango          10  27, 11  east        100 dB
+    C Drum yangge    10  21, 23  south       100 dB
+
+        0         10        20        30        40
+      0 · · · · #1· · · · · · · · · · · #2· · · · ·   #1 Block 1, #2 Block 2
+
+## Your own plaza
+`tmp/main FILE` opens the plaza in that file, or starts an empty one, and saves each change as you
+make it. With `--sheet OTHER`, `p` writes to that file in place of arrangement.txt. It won't replace
+anything but an earlier sheet or an empty file. `tmp/main FILE --print` writes the sheet to standard
+output without opening the screen, or names the conflicts if there's no sheet.
 
 | Key | What it does |
 |-|-|
@@ -53,44 +67,9 @@ Space to keep it. Then press `p`.
 | Page Up, Page Down | Scroll the results |
 | `p`, `?`, `q` | Print, help, quit |
 
-## Names on the sheet
-On the sheet's map, each named group's speaker and each named window has a label at the end of its
-row, from west to east. A label reads as it does in the tables.
-
-      0 · · · · #1· · · · · · · · · · · #2· · · · ·   #1 Block 1, #2 Block 2
-
-Labels that would take a row past 80 columns are listed under that strip's last row instead, from north
-to south and then from west to east. One that's longer than a whole line is broken over several.
-
-    Also on this map:
-    #2 Block 2, B Tango
-
-## Suggestions
-With nothing in hand, `a` looks for an arrangement that works. It may turn any speaker where it
-stands, and move a free one to a square outside its own area that touches that area at a side or a
-corner. It changes nothing else. Press `f` on a speaker that's tied to a socket, or on its area, to
-fix it.
-
-- If changing one speaker is enough, it always finds that. It takes the change with the lowest sum of
-  the dials, and among those a turn before a move.
-- Otherwise it changes several, and putting any one of them back would spoil the plan. **That search
-  doesn't find every arrangement,** so "No arrangement found" doesn't prove that there's none. Nor
-  need its answer have the fewest changes or the lowest dials.
-- The same drawing always gets the same answer, however fast the machine is.
-
-slow/success.stet measured that search on generated tight plazas that one change wasn't enough for:
-
-| Plazas | Known to have an arrangement | It found one |
-|-|-|-|
-| 842 of three groups and four windows | 727, by trying every arrangement | 726 (99.9%) |
-| 300 of six groups and a dozen windows | 160, by searching ten times as long | 158 (99%) |
-
-More of the six-group plazas may have one, so that rate is an upper bound.
-
-Six groups of 10 × 10 m with a dozen windows got their answer in up to 1.5 s, over the whole ranges of
-street noise, power, margin and limit (slow/times.stet). Plazas that were tuned to be slow took up to
-2 s, and 26 large groups on the largest map up to two minutes. A slow run can take about twice as
-long as these did. Esc stops a search.
+A suggestion may turn any speaker, and move a free one to a square just outside its own area. If
+changing one speaker is enough, it takes the change with the lowest sum of the dials, and among those
+a turn before a move. The same drawing always gets the same answer. NOTES.md has the finer rules.
 
 ## The model
 - A dial has 20 steps of 2 dB. A speaker's *power* is its level 1 m ahead at step 20 (100 dB at
@@ -99,106 +78,92 @@ long as these did. Esc stops a search.
   side and 12 dB behind. The loss is rounded to 0.1 dB. Anyone nearer than 1 m is as if 1 m ahead.
   There are no walls, echoes or heights.
 - Sounds combine by adding their energies.
-- A group's song has to be its *margin* (6 dB, from 1 to 20) above all the other songs and the street
-  noise (50 dB, from 30 to 80) together. That's checked at every meter of its area, edges included.
+- A group's *lead* is how far its song is above all the other songs and the street noise (50 dB, from
+  30 to 80) together. It has to reach the group's *margin* (6 dB, from 1 to 20) at every meter of its
+  area, edges included. The map marks the worst spot with `*`.
 - Groups are *too close* if one's area or speaker is on a square of another's area, or on one that
-  touches it at a side or a corner. Then no dials are judged, and each instance is named. A speaker
-  may stand in its own group's area, or next to another speaker.
+  touches it at a side or a corner. A speaker may stand in its own group's area, or next to another
+  speaker.
 - All the songs together may not pass a window's *limit* (55 dB, from 30 to 80). Street noise doesn't
   count toward that.
 
-## What's proved, and what's tested
-These are proved of every drawing. src/rules.stet says what they mean, in terms of the drawn areas,
-speakers and windows, and the claims are on `Survey` in src/survey.stet.
-- Groups are said to be too close just when they are, and then there are no dials. Every instance is
-  listed once, in order (src/spacing.stet). The rest of this list is about all other drawings.
-- An accepted plan meets every group's margin at every meter of its area, and every window's limit.
-  At none of those points is another song as loud as the group's own, and no one speaker is over a
-  window's limit.
-- If any setting works, the plan is accepted, and no setting that works has any dial lower.
-- Groups that are named together (a *clash*) can't all hear at any setting, even with the plaza to
-  themselves. Without any one of them, the rest of that clash could. No group is in two clashes.
-- The groups that are in no clash could all hear if the named ones were silent. So mending one clash
-  can bring out another.
-- "dB short" is the least by which a clash's margins would all have to be lowered for its groups to
-  hear, with the plaza to themselves. It's given to a tenth, up to 30 dB.
-- If the groups can all hear, the windows that are named are just those that the quietest dials
-  disturb, and any other dials that let them hear would too. The groups that are named for a window
-  put it over its limit by themselves, and no fewer groups would.
-- A group's worst spot is in its area, and its lead is the lowest at any meter of it, rounded down.
-  A window's level is that of all the music together, rounded up.
-- Working out the verdict always ends.
+## Limits
+**Margins are checked only at whole meters.** Between them, a search of millions of accepted plans
+found a lead at most 0.2 dB lower than the one that's shown, so a dancer there can be that much short
+of her margin.
 
-These are proved of what's done with the verdict (src/results.stet, sheet.stet, main.stet, app.stet
-and storage.stet):
-- Once there's a group, the panel's headline is "Groups are too close" if they are. Otherwise it's
-  "This plan works" if a setting works, and "No setting works" if none does.
-- There's a sheet just when there's a group, none are too close and a setting works. The dials in its
-  table of speakers are the quietest. `p` and `--print` write no other text as the arrangement.
-- `p` writes only over a file that it has read and found to be empty or a sheet, or where there was
-  none. The library checks that again just before it writes. That `p` does write then is only tested.
-- The strips that the sheet's map is cut into have each column once, and no more columns than fit on
-  the page. Drawing them is only tested, by reading the map back at every width.
-- For each row of a strip, the program picks out just the named speakers and windows that are in it,
-  from west to east. A plaza with no names has none. No label takes a row past 80 columns. That each
-  is printed once, beside that row or under the strip, with the tables' letter or number, is only
-  tested. So is the width of the list under the strip.
-- With nothing in hand, the verdict is for the drawing that's to be saved. Any drawing that's saved
-  has passed the check for overlaps and edges that loading makes, even after an undo or a redo.
-- While an area is in hand, its speaker has gone just as far as the area has, or is on the nearest
-  square if that's off the map. That nothing else changes when it's carried is only tested.
-- A save that fails is never recorded as done.
+**Mending one conflict can bring out another.** Groups that drown each other out are judged with the
+plaza to themselves, and windows aren't judged until every group can hear. So making up the "dB short"
+may not be enough.
 
-These are proved of suggestions (on `Answer` in src/arrange.stet, and in src/app.stet):
-- A suggestion that's shown is an accepted plan, and has passed the check for overlaps and edges. It
-  only turns speakers, or moves free ones to squares beside their own areas, and never into any
-  group's area. The search for several changes isn't proved: its plan is checked on every call.
-- If one such change to one speaker is enough, the answer is a single change. No other has a lower
-  sum of the dials, and it's a move only if no turn has the same sum. No square inside the area or away
-  from it is tried, so a move by hand may work where `a` finds nothing.
-- Putting any changed speaker back as it was would spoil the plan.
-- The check before a search refuses just when there are no groups, the plan already works, areas
-  touch or a fixed speaker is too close. That `a` goes by that check is only tested.
-- Starting or stopping a search, showing its suggestion and dropping it change neither the drawing
-  that's to be saved nor what can be undone. Keeping it is one change, which one undo takes back.
+**The search can miss an arrangement** when several speakers have to change, so "No arrangement found"
+doesn't prove that there's none. Nor need such an answer have the fewest changes or the lowest dials.
+On generated tight plazas, it found 726 of the 727 that exist for three groups, and 158 of the 160 that
+a search ten times as long found for six. It never moves a speaker into its own area or away from it,
+so a move by hand may work where `a` finds nothing.
 
-**Where the proofs stop.** They say nothing of the ground between the meters. They take the loss
-with distance and direction, the size of a step and the table of energies as given (src/sound.stet).
-Those are only tested, though at every meter of the largest map, every step and every level. The
-proofs rely on the library's own claims, such as those about sorting, and they don't rule out a panic.
+**The search can be slow.** Six groups of 10 × 10 m with a dozen windows took up to 2 s, and 26 large
+groups on the largest map up to two minutes. A slow run can take twice as long. Esc stops it.
 
-**Between the meters,** a search of millions of accepted plans found a lead at most 0.2 dB lower than
-the one that's shown, so a dancer there can be that much short of her margin. No other song is as
-loud as her own, wherever she stands. That's partly proved and partly tested. It's proved that other
-groups' speakers are at least 3 m from her. It's tested, all over the largest map, that a song's lead
-over such a speaker is then at most 0.85 dB lower than at the meters around her (src/sound.tests),
-and every margin is 1 dB or more. Generated plans are also measured at every tenth of a meter.
+## What's proved
+These hold for every drawing. src/rules.stet says exactly what they mean.
+- Groups are said to be too close just when they are. Otherwise, if any setting works, the plan is
+  accepted, and no setting that works has any dial lower.
+- An accepted plan meets every window's limit, and every group's margin at every meter of its area.
+- Groups that are named together can't all hear at any setting, and without any one of them the rest
+  could. A window that's named is over its limit at any setting that lets every group hear.
+- The worst spots, leads, window levels and "dB short" are worked out correctly.
+- With nothing in hand, the verdict is for the drawing that's to be saved. A save that fails is never
+  recorded as done.
+- There's a sheet just when a plan with a group in it is accepted, and its dials are the quietest.
+  `p` writes only where it has found no file, an empty one or an earlier sheet.
+- A suggestion is an accepted plan that changes only what it may, and no speaker needlessly. For
+  several changes, that's because the search's plan is checked on every call.
+- If one of the allowed changes is enough, the search answers with the best such change.
+- A suggestion changes nothing that's to be saved until it's kept.
 
-**Only tested:**
-- Turning the figures into text, the sentences about conflicts, the map and its sound view, and the
-  rest of the sheet.
-- The keys, what each edit does, undo, and that the verdict follows what's in hand.
-- That the search for several changes succeeds, ends and is quick enough, that the steps it skips
-  would be no better, that its answer reaches the screen, and that it can be stopped. So are the list
-  of changes, the reasons on the status line, and that `p` is refused while a suggestion is in hand.
-- That the check for overlaps and edges refuses the right drawings.
-- Saving, with a failing disk, two runs at once, and a file that's edited, respaced, put back or
-  deleted meanwhile. That covers that a different plaza is never replaced, when the screen warns, and
-  that the sheet doesn't take that file's place.
+The proofs take the loss of sound, the size of a step and the table of energies as given
+(src/sound.stet). They rely on the library's own claims, and they don't rule out a panic.
+`stet prove --list-claims` lists every claim, including smaller ones about strips, labels and carrying.
 
-Whole surveys of generated plazas, both roomy and crowded, are also compared with a separate model in
-floats (src/testing/plaza_model.tests). That covers dials, refusals, spacing, clashes, shortfalls, worst spots and
-windows.
+## What's only tested
+- The loss of sound and the energies agree with the model above, all over the largest map.
+- Between the meters, no other song is as loud as a dancer's own.
+- The screen and the sheet show what was worked out. The sheet's map has each square once, fits in
+  80 columns and has a label for each name.
+- The keys do what they should, and things can't be put down on each other or off the map.
+- The search for several changes usually succeeds, ends in time and can be stopped. Ties between
+  suggestions are broken by letter, square and heading.
+- `p` does write the sheet where it may, and never takes the place of the plaza's own file.
+- Saving loses no drawing and replaces nobody else's, with a failing disk, two runs at once, or a file
+  that's changed or deleted meanwhile.
 
-**Checked at run time:** a file's ranges and layout when it's loaded, and the layout at each change.
+The verdicts of generated plazas and puzzles are also compared with two separate models in floats.
 
-## The code
+## Running the checks
+    stet test                          # the quick tests
+    stet prove --thorough              # the proofs
+    stet test --thorough --scripts     # all the tests, and the scripts in test/
+
+A change has to pass the last two. test/search.stet times the search, and needs the optimized build
+that `--thorough` makes, so it fails under plain `stet test --scripts`. The programs in slow/ measure
+the search's success and speed. They take a few minutes, and each says at its top how to build it.
+
+## The files
+The tests of x.stet are in x.tests, apart from the subjects that span several modules.
+
 | In src/ | What it has |
 |-|-|
 | sound, dials, clashes, verdict | The model, and the proved search for a setting |
 | grid, plaza, example, spacing, survey | The drawing, and measuring it |
 | rules, proofs/ | What the claims about a drawing mean, and lemmas. None of it runs |
-| arrange, joint, searcher | Suggestions, the search for several changes, and running it beside the screen |
+| arrange, searcher | Suggestions, and looking for one beside the screen |
+| joint, audience | The search for several changes, and its best pick for one speaker |
 | app, keys | Editing |
-| view, map, results, help, wording, sheet | The screen and the printed sheet |
-| storage, main | The file and the command line |
+| view, map, results, help, wording | The screen |
+| sheet, sheet/ | The sheet's text: its tables, strips and labels, and fitting the page |
+| printing, storage | Where a sheet may be written, and the plaza's own file |
+| main | The command line and the screen's loop |
+| editing.tests, saving.tests, suggestions.tests | The tests of those subjects, by pressing keys |
+| main.fakes | The fake machine on which tests run the whole program |
+| testing/ | The tests' plazas and puzzles, the two slow models, and readers for the screen and the sheet |

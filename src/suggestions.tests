@@ -197,6 +197,18 @@ test "a search that's stopped and begun again is answered for the drawing as it 
   expect in_file() == Plaza { ..solved_example(), street_noise: 49 }
 }
 
+test "README.md's example gives the sheet that it shows" {
+  run_as_written()
+  Env.arguments = ["plaza.json", "--example"]
+  type_in_turn(["a", " ", "p", "q"])
+  expect main.main() == 0
+  expect io.read_text("arrangement.txt").lines()[6..9] == [
+    "A Fan dance      10  13, 17  north-west  100 dB",
+    "B Tango          10  27, 11  east        100 dB",
+    "C Drum yangge    10  21, 23  south       100 dB",
+  ]
+}
+
 test "a suggestion for the sample is saved and printed only once it's kept, and u takes it back" {
   run_as_written()
   put_in_file(example.plaza())

@@ -60,7 +60,7 @@ test "speakers may stand next to each other" {
   expect checked_survey(plaza).finding is not :too_close(_)
 }
 
-test "the example doesn't work as it's drawn, and README.md's moves mend it" {
+test "the example doesn't work as it's drawn, and does with its speakers back to back" {
   expect Survey.of(example.plaza()).finding is :clashes(_)
   expect Survey.of(solved_example()).accepted() is some(setting) and setting.dials == [10, 10, 10]
 }
