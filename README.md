@@ -120,7 +120,7 @@ These hold for every drawing. src/rules.stet says exactly what they mean.
 - A suggestion is an accepted plan that changes only what it may, and no speaker needlessly. For
   several changes, that's because the search's plan is checked on every call.
 - If one of the allowed changes is enough, the search answers with the best such change.
-- A suggestion changes nothing that's to be saved until it's kept.
+- Searching, showing a suggestion and dropping it change nothing that's to be saved.
 
 The proofs take the loss of sound, the size of a step and the table of energies as given
 (src/sound.stet). They rely on the library's own claims, and they don't rule out a panic.
@@ -146,7 +146,7 @@ The verdicts of generated plazas and puzzles are also compared with two separate
     stet test --thorough --scripts     # all the tests, and the scripts in test/
 
 A change has to pass the last two. test/search.stet times the search, and needs the optimized build
-that `--thorough` makes, so it fails under plain `stet test --scripts`. The programs in slow/ measure
+that `--thorough` makes, so it can time out under plain `stet test --scripts`. The programs in slow/ measure
 the search's success and speed. They take a few minutes, and each says at its top how to build it.
 
 ## The files
